@@ -1,0 +1,83 @@
+// Integer matrices of three rows and three columns.
+
+// An operation stores each entry in 16 bits. The range is symmetric so that any entry can be
+// negated.
+pub const max_entry = 32_767
+
+pub type Vector = [Int; 3]
+
+// A matrix is indexed by row, and then by column.
+pub type Matrix = [Vector; 3]
+
+pub spec fn is_entry(n: Int) -> Bool { -max_entry <= n <= max_entry }
+
+// The determinant as a textbook gives it, by the rule of Sarrus.
+pub spec fn exact_determinant(m: Matrix) -> Int {
+  m[0][0] * m[1][1] * m[2][2]
+    + m[0][1] * m[1][2] * m[2][0]
+    + m[0][2] * m[1][0] * m[2][1]
+    - m[0][2] * m[1][1] * m[2][0]
+    - m[0][1] * m[1][0] * m[2][2]
+    - m[0][0] * m[1][2] * m[2][1]
+}
+
+pub spec fn is_unimodular(m: Matrix) -> Bool {
+  exact_determinant(m) == 1 or exact_determinant(m) == -1
+}
+
+// The signed minor of an entry. Taking the other rows and columns in cyclic order supplies the
+// sign.
+pub spec fn cofactor(m: Matrix, i: Int, j: Int) -> Int {
+  require 0 <= i < 3, 0 <= j < 3
+
+  m[(i + 1) % 3][(j + 1) % 3] * m[(i + 2) % 3][(j + 2) % 3]
+    - m[(i + 1) % 3][(j + 2) % 3] * m[(i + 2) % 3][(j + 1) % 3]
+}
+
+pub spec fn entries_fit(m: Matrix) -> Bool {
+  every i in 0..3 {
+    every j in 0..3 { is_entry(m[i][j]) }
+  }
+}
+
+// If m is unimodular, its cofactors are the entries of its inverse, apart from order and sign.
+pub spec fn cofactors_fit(m: Matrix) -> Bool {
+  every i in 0..3 {
+    every j in 0..3 { is_entry(cofactor(m, i, j)) }
+  }
+}
+
+pub inline fn fits(m: Matrix) -> Bool {
+  claim result == entries_fit(m)
+
+  row_fits(m[0]) and row_fits(m[1]) and row_fits(m[2])
+}
+
+inline fn row_fits(row: Vector) -> Bool {
+  -max_entry <= row[0] <= max_entry
+    and -max_entry <= row[1] <= max_entry
+    and -max_entry <= row[2] <= max_entry
+}
+
+pub inline fn cofactors(m: Matrix) -> Matrix {
+  proved require entries_fit(m)
+  claim every i in 0..3 {
+    every j in 0..3 { result[i][j] == cofactor(m, i, j) }
+  }
+
+  [cross(m[1], m[2]), cross(m[2], m[0]), cross(m[0], m[1])]
+}
+
+pub inline fn determinant(m: Matrix) -> Int {
+  proved require entries_fit(m)
+  claim result == exact_determinant(m)
+
+  minors = cross(m[1], m[2])
+  m[0][0] * minors[0] + m[0][1] * minors[1] + m[0][2] * minors[2]
+}
+
+inline fn cross(a: Vector, b: Vector) -> Vector {
+  proved require row_fits(a), row_fits(b)
+
+  [a[1] * b[2] - a[2] * b[1], a[2] * b[0] - a[0] * b[2], a[0] * b[1] - a[1] * b[0]]
+}

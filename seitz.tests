@@ -1,0 +1,32 @@
+const unit: Matrix = [[1, 0, 0], [0, 1, 0], [0, 0, 1]]
+
+test "reducing drops whole lattice translations" {
+  expect reduce(unit, [24, -48, 0]) == identity()
+  expect reduce(unit, [-1, 25, 23]).translation() == [23, 1, 23]
+  expect reduce(unit, [Int.min_value(), Int.max_value(), -12]).translation() == [16, 7, 12]
+}
+
+test "only a determinant of 1 or -1 is accepted" {
+  mirror: Matrix = [[0, 1, 0], [1, 0, 0], [0, 0, 1]]
+  expect reduce(mirror, [0, 0, 0]).rotation() == mirror
+  expect reduce([[1, 0, 0], [1, 0, 0], [0, 0, 1]], [0, 0, 0]) fails :bad_determinant(0)
+  expect reduce([[1, 1, 0], [1, -1, 0], [0, 0, 1]], [0, 0, 0]) fails :bad_determinant(-2)
+
+  // This determinant is 1 modulo 2^16.
+  expect reduce([[256, -1, 0], [1, 256, 0], [0, 0, 1]], [0, 0, 0]) fails :bad_determinant(65_537)
+}
+
+test "a matrix and its inverse both have to fit" {
+  widest: Matrix = [[1, 32_767, -32_767], [0, 1, 0], [0, 0, 1]]
+  expect reduce(widest, [0, 0, 0]).rotation() == widest
+
+  entry = each(32_768, -32_768, Int.min_value(), Int.max_value())
+  expect reduce([[1, entry, 0], [0, 1, 0], [0, 0, 1]], [0, 0, 0]) fails :too_large
+
+  // The inverse has 256 * 128 in its corner.
+  expect reduce([[1, 256, 0], [0, 1, 128], [0, 0, 1]], [0, 0, 0]) fails :too_large
+}
+
+test "equal operations are one key" {
+  expect Set.of([identity(), reduce(unit, [24, 0, 0]), reduce(unit, [12, 0, 0])]).size == 2
+}
