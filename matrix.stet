@@ -81,3 +81,46 @@ inline fn cross(a: Vector, b: Vector) -> Vector {
 
   [a[1] * b[2] - a[2] * b[1], a[2] * b[0] - a[0] * b[2], a[0] * b[1] - a[1] * b[0]]
 }
+
+pub spec fn product_entry(a: Matrix, b: Matrix, i: Int, j: Int) -> Int {
+  require 0 <= i < 3, 0 <= j < 3
+
+  a[i][0] * b[0][j] + a[i][1] * b[1][j] + a[i][2] * b[2][j]
+}
+
+pub spec fn is_product(a: Matrix, b: Matrix, m: Matrix) -> Bool {
+  every i in 0..3 {
+    every j in 0..3 { m[i][j] == product_entry(a, b, i, j) }
+  }
+}
+
+pub spec fn exact_dot(a: Vector, b: Vector) -> Int { a[0] * b[0] + a[1] * b[1] + a[2] * b[2] }
+
+pub inline fn product(a: Matrix, b: Matrix) -> Matrix {
+  proved require entries_fit(a), entries_fit(b)
+  claim is_product(a, b, result)
+
+  columns = transposed(b)
+  [times(columns, a[0]), times(columns, a[1]), times(columns, a[2])]
+}
+
+pub inline fn times(m: Matrix, v: Vector) -> Vector {
+  proved require entries_fit(m), row_fits(v)
+
+  [dot(m[0], v), dot(m[1], v), dot(m[2], v)]
+}
+
+inline fn dot(a: Vector, b: Vector) -> Int {
+  proved require row_fits(a), row_fits(b)
+
+  a[0] * b[0] + a[1] * b[1] + a[2] * b[2]
+}
+
+inline fn transposed(m: Matrix) -> Matrix {
+  [[m[0][0], m[1][0], m[2][0]], [m[0][1], m[1][1], m[2][1]], [m[0][2], m[1][2], m[2][2]]]
+}
+
+pub proof fn determinants_multiply(a: Matrix, b: Matrix, m: Matrix) {
+  require is_product(a, b, m)
+  claim exact_determinant(m) == exact_determinant(a) * exact_determinant(b)
+}

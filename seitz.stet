@@ -9,7 +9,7 @@ must be proved
 must not panic
 must terminate
 
-import ./matrix { cofactors_fit, entries_fit, exact_determinant, is_unimodular }
+import ./matrix { cofactors_fit, entries_fit, exact_dot, is_product, is_unimodular }
 
 // The number of units of translation in one cell edge.
 pub const denominator = 24
@@ -95,6 +95,32 @@ pub inline fn Operation.translation(self) -> Vector {
   claim every i in 0..3 { 0 <= result[i] < 24 }
 
   [@cells[3], @cells[7], @cells[11]]
+}
+
+// Returns the operation that does `first` and then this one, which is the Seitz product
+// {A|a}{B|b} = {AB|Ab+a}. It fails only with :too_large, if AB or its inverse doesn't fit.
+pub fn Operation.compose(self, first: Operation) -> Operation fails Problem {
+  spec exact = matrix.product(@rotation(), first.rotation())
+
+  claim succeeds == (entries_fit(exact) and cofactors_fit(exact))
+  claim if fails { fails :too_large }
+  claim if succeeds { is_product(@rotation(), first.rotation(), result.rotation()) }
+  claim if succeeds {
+    every i in 0..3 {
+      result.translation()[i]
+        == (exact_dot(@rotation()[i], first.translation()) + @translation()[i]).floor_mod(24)
+    }
+  }
+
+  claim never allocates
+  claim never frees
+
+  rotation = matrix.product(@rotation(), first.rotation())
+  if not matrix.fits(rotation) or not matrix.fits(matrix.cofactors(rotation)) { fail :too_large }
+  proof matrix.determinants_multiply(@rotation(), first.rotation(), rotation)
+  turned = matrix.times(@rotation(), first.translation())
+  own = @translation()
+  pack(rotation, [turned[0] + own[0], turned[1] + own[1], turned[2] + own[2]])
 }
 
 inline fn rotation_in(c: [i16; 16]) -> Matrix {

@@ -1,3 +1,5 @@
+import ./model { Model, Recipe }
+
 const unit: Matrix = [[1, 0, 0], [0, 1, 0], [0, 0, 1]]
 
 test "reducing drops whole lattice translations" {
@@ -29,4 +31,46 @@ test "a matrix and its inverse both have to fit" {
 
 test "equal operations are one key" {
   expect Set.of([identity(), reduce(unit, [24, 0, 0]), reduce(unit, [12, 0, 0])]).size == 2
+}
+
+fn made_from(recipe: Recipe) -> Operation {
+  Model { rotation, translation } = recipe.model()
+  reduce(rotation, translation)
+}
+
+fn expect_product(a: Model, b: Model) {
+  left = reduce(a.rotation, a.translation)
+  right = reduce(b.rotation, b.translation)
+  expected = a.after(b)
+  if model.is_storable(expected.rotation) {
+    product = left.compose(right)
+    expect Model { rotation: product.rotation(), translation: product.translation() } == expected
+    expect product == reduce(expected.rotation, expected.translation)
+  } else {
+    expect left.compose(right) fails :too_large
+  }
+}
+
+test "composing agrees with the model" (a: Recipe, b: Recipe) {
+  expect_product(a.model(), b.model())
+}
+
+test "the argument is done first" {
+  quarter_turn = reduce([[0, -1, 0], [1, 0, 0], [0, 0, 1]], [0, 0, 0])
+  step_along_x = reduce(unit, [6, 0, 0])
+  expect quarter_turn.compose(step_along_x).translation() == [0, 6, 0]
+  expect step_along_x.compose(quarter_turn).translation() == [6, 0, 0]
+}
+
+test "a product that's too large is refused, and the record keeps its value" {
+  shear = reduce([[1, 1, 0], [0, 1, 0], [0, 0, 1]], [0, 0, 0])
+  var power = identity()
+  for _ in 0..32_767 { power = power.compose(shear) }
+  expect power.compose(shear) fails :too_large
+  power = power.compose(shear) catch _ { power }
+  expect power.rotation()[0] == [1, 32_767, 0]
+
+  // This product fits, but its inverse doesn't.
+  a = reduce([[1, 0, 0], [0, 1, 128], [0, 0, 1]], [0, 0, 0])
+  expect a.compose(reduce([[1, 256, 0], [0, 1, 0], [0, 0, 1]], [0, 0, 0])) fails :too_large
 }
