@@ -124,3 +124,89 @@ pub proof fn determinants_multiply(a: Matrix, b: Matrix, m: Matrix) {
   require is_product(a, b, m)
   claim exact_determinant(m) == exact_determinant(a) * exact_determinant(b)
 }
+
+pub const unit: Matrix = [[1, 0, 0], [0, 1, 0], [0, 0, 1]]
+
+// The adjugate divided by the determinant. Dividing by 1 or -1 is the same as multiplying by it.
+pub inline fn inverse(m: Matrix) -> Matrix {
+  proved require entries_fit(m), cofactors_fit(m), is_unimodular(m)
+  claim is_product(m, result, unit), is_product(result, m, unit)
+  claim entries_fit(result), cofactors_fit(result), is_unimodular(result)
+
+  adjugate = transposed(cofactors(m))
+  sign = determinant(m)
+  inverted = [scaled(adjugate[0], sign), scaled(adjugate[1], sign), scaled(adjugate[2], sign)]
+  proof adjugate_inverts(m, inverted, sign)
+  proof determinants_multiply(m, inverted, unit)
+  proof cofactors_of_inverse(m, inverted)
+  inverted
+}
+
+inline fn scaled(v: Vector, sign: Int) -> Vector {
+  proved require row_fits(v), -1 <= sign <= 1
+
+  [v[0] * sign, v[1] * sign, v[2] * sign]
+}
+
+proof fn adjugate_inverts(m: Matrix, n: Matrix, sign: Int) {
+  require sign == exact_determinant(m), sign == 1 or sign == -1
+  require every i in 0..3 {
+    every j in 0..3 { n[i][j] == cofactor(m, j, i) * sign }
+  }
+
+  claim is_product(m, n, unit), is_product(n, m, unit)
+
+  prove every i in 0..3 {
+    every j in 0..3 {
+      product_entry(m, n, i, j) == unit[i][j] and product_entry(n, m, i, j) == unit[i][j]
+    }
+  } by {
+    laplace_expansion(m, i, j)
+    cases sign == 1
+  }
+}
+
+// A row times the cofactors of a row is the determinant if they're the same row, and otherwise 0.
+// So it is with columns.
+proof fn laplace_expansion(m: Matrix, i: Int, j: Int) {
+  require 0 <= i < 3, 0 <= j < 3
+
+  spec expected = if i == j { exact_determinant(m) } else { 0 }
+  claim m[i][0] * cofactor(m, j, 0) + m[i][1] * cofactor(m, j, 1) + m[i][2] * cofactor(m, j, 2)
+      == expected by {
+    cases i
+    cases j
+  }
+
+  claim cofactor(m, 0, i) * m[0][j] + cofactor(m, 1, i) * m[1][j] + cofactor(m, 2, i) * m[2][j]
+      == expected by {
+    cases i
+    cases j
+  }
+}
+
+proof fn cofactors_of_inverse(m: Matrix, n: Matrix) {
+  require is_unimodular(m)
+  require every i in 0..3 {
+    every j in 0..3 { n[i][j] == cofactor(m, j, i) * exact_determinant(m) }
+  }
+
+  claim every i in 0..3 {
+    every j in 0..3 { cofactor(n, i, j) == m[j][i] * exact_determinant(m) }
+  } by {
+    cofactor_of_cofactors(m, j, i)
+    cases exact_determinant(m) == 1
+    cases i
+    cases j
+  }
+}
+
+proof fn cofactor_of_cofactors(m: Matrix, i: Int, j: Int) {
+  require 0 <= i < 3, 0 <= j < 3
+  claim cofactor(m, (i + 1) % 3, (j + 1) % 3) * cofactor(m, (i + 2) % 3, (j + 2) % 3)
+        - cofactor(m, (i + 1) % 3, (j + 2) % 3) * cofactor(m, (i + 2) % 3, (j + 1) % 3)
+      == m[i][j] * exact_determinant(m) by {
+    cases i
+    cases j
+  }
+}

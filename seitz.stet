@@ -56,7 +56,7 @@ pub fn identity() -> Operation {
   claim result.rotation() == [[1, 0, 0], [0, 1, 0], [0, 0, 1]]
   claim result.translation() == [0, 0, 0]
 
-  pack([[1, 0, 0], [0, 1, 0], [0, 0, 1]], [0, 0, 0])
+  pack(matrix.unit, [0, 0, 0])
 }
 
 // Makes an operation from a matrix and any translation in twenty-fourths, which it reduces modulo
@@ -121,6 +121,22 @@ pub fn Operation.compose(self, first: Operation) -> Operation fails Problem {
   turned = matrix.times(@rotation(), first.translation())
   own = @translation()
   pack(rotation, [turned[0] + own[0], turned[1] + own[1], turned[2] + own[2]])
+}
+
+// Returns the operation that undoes this one.
+pub fn Operation.inverse(self) -> Operation {
+  claim is_product(@rotation(), result.rotation(), matrix.unit)
+  claim is_product(result.rotation(), @rotation(), matrix.unit)
+  claim every i in 0..3 {
+    result.translation()[i] == (-exact_dot(result.rotation()[i], @translation())).floor_mod(24)
+  }
+
+  claim never allocates
+  claim never frees
+
+  rotation = matrix.inverse(@rotation())
+  turned = matrix.times(rotation, @translation())
+  pack(rotation, [-turned[0], -turned[1], -turned[2]])
 }
 
 inline fn rotation_in(c: [i16; 16]) -> Matrix {

@@ -74,3 +74,22 @@ test "a product that's too large is refused, and the record keeps its value" {
   a = reduce([[1, 0, 0], [0, 1, 128], [0, 0, 1]], [0, 0, 0])
   expect a.compose(reduce([[1, 256, 0], [0, 1, 0], [0, 0, 1]], [0, 0, 0])) fails :too_large
 }
+
+test "the inverse of a screw axis turns and moves the other way" {
+  screw = reduce([[1, -1, 0], [1, 0, 0], [0, 0, 1]], [0, 0, 4])
+  expect screw.inverse() == reduce([[0, 1, 0], [-1, 1, 0], [0, 0, 1]], [0, 0, 20])
+}
+
+test "the model agrees that the inverse undoes an operation" (recipe: Recipe) {
+  inverse = made_from(recipe).inverse()
+  undo = Model { rotation: inverse.rotation(), translation: inverse.translation() }
+  expect undo.after(recipe.model()) == Model { rotation: unit, translation: [0, 0, 0] }
+  expect inverse.inverse() == made_from(recipe)
+}
+
+test "the largest entries invert and cancel exactly" {
+  large = reduce([[32_767, 32_766, 0], [32_766, 32_765, 0], [0, 0, 1]], [23, 23, 23])
+  expect large.inverse().rotation() == [[-32_765, 32_766, 0], [32_766, -32_767, 0], [0, 0, 1]]
+  expect large.compose(large.inverse()) == identity()
+  expect large.inverse().compose(large) == identity()
+}

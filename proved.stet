@@ -1,0 +1,98 @@
+// Laws that involve several calls. This file has no "pub module" line, so the package's users can't
+// import it.
+import ./matrix { Matrix, Vector, exact_dot, is_product }
+import ./seitz { Operation, identity }
+
+// In either order, composing an operation with its inverse succeeds, and gives the identity.
+pub proof fn inverse_undoes(operation: Operation) {
+  claim operation.compose(operation.inverse()) == identity()
+  claim operation.inverse().compose(operation) == identity()
+
+  inverse = operation.inverse()
+  prove every i in 0..3 {
+    (
+      exact_dot(operation.rotation()[i], inverse.translation()) + operation.translation()[i]
+    ).floor_mod(24) == 0
+  } by {
+    translations_cancel(
+      operation.rotation(),
+      inverse.rotation(),
+      operation.translation(),
+      inverse.translation(),
+      i,
+    )
+  }
+
+  prove every i in 0..3 {
+    (
+      exact_dot(inverse.rotation()[i], operation.translation()) + inverse.translation()[i]
+    ).floor_mod(24) == 0
+  }
+}
+
+pub proof fn identity_changes_nothing(operation: Operation) {
+  claim operation.compose(identity()) == operation
+  claim identity().compose(operation) == operation
+}
+
+// No hidden state can make a closed set of operations look open.
+pub proof fn equality_is_by_meaning(a: Operation, b: Operation) {
+  claim (a == b) == (a.rotation() == b.rotation() and a.translation() == b.translation())
+}
+
+// No atom is misplaced: the product puts it where the two operations would, one after the other, up
+// to a whole lattice translation.
+pub proof fn product_moves_points_in_turn(second: Operation, first: Operation, p: Vector, i: Int) {
+  require 0 <= i < 3
+
+  spec x = moved(first, 0, p[0], p[1], p[2])
+  spec y = moved(first, 1, p[0], p[1], p[2])
+  spec z = moved(first, 2, p[0], p[1], p[2])
+
+  claim if second.compose(first) returns both {
+    (moved(both, i, p[0], p[1], p[2]) - moved(second, i, x, y, z)).floor_mod(24) == 0
+  }
+
+  a = second.rotation()
+  product_associates(a, first.rotation(), matrix.product(a, first.rotation()), p, i)
+}
+
+// Coordinate i of the image of a point, all in twenty-fourths.
+spec fn moved(operation: Operation, i: Int, x: Int, y: Int, z: Int) -> Int {
+  require 0 <= i < 3
+
+  row = operation.rotation()[i]
+  row[0] * x + row[1] * y + row[2] * z + operation.translation()[i]
+}
+
+proof fn translations_cancel(m: Matrix, n: Matrix, t: Vector, u: Vector, i: Int) {
+  require 0 <= i < 3, is_product(m, n, matrix.unit)
+  require every k in 0..3 { u[k] == (-exact_dot(n[k], t)).floor_mod(24) }
+  claim (exact_dot(m[i], u) + t[i]).floor_mod(24) == 0
+
+  product_associates(m, n, matrix.unit, t, i)
+  prove exact_dot(matrix.unit[i], t) == t[i] by { cases i }
+  reducing_first_is_harmless(
+    m[i],
+    -exact_dot(n[0], t),
+    -exact_dot(n[1], t),
+    -exact_dot(n[2], t),
+    t[i],
+  )
+}
+
+proof fn product_associates(a: Matrix, b: Matrix, m: Matrix, v: Vector, i: Int) {
+  require 0 <= i < 3, is_product(a, b, m)
+  claim exact_dot(m[i], v)
+      == a[i][0] * exact_dot(b[0], v)
+        + a[i][1] * exact_dot(b[1], v)
+        + a[i][2] * exact_dot(b[2], v) by {
+    cases i
+  }
+}
+
+proof fn reducing_first_is_harmless(row: Vector, x: Int, y: Int, z: Int, extra: Int) {
+  claim (
+    row[0] * x.floor_mod(24) + row[1] * y.floor_mod(24) + row[2] * z.floor_mod(24) + extra
+  ).floor_mod(24) == (row[0] * x + row[1] * y + row[2] * z + extra).floor_mod(24)
+}
