@@ -10,6 +10,8 @@ must not panic
 must terminate
 
 import ./matrix { cofactors_fit, entries_fit, exact_dot, is_product, is_unimodular }
+import ./problem
+import ./reader
 
 // The number of units of translation in one cell edge.
 pub const denominator = 24
@@ -22,16 +24,7 @@ pub type Vector = matrix.Vector
 // A matrix is indexed by row, and then by column.
 pub type Matrix = matrix.Matrix
 
-pub type Problem = bad_determinant(Int) | too_large
-
-Problem is Shown {
-  fn text(self) -> Text {
-    match self {
-      :bad_determinant(found) => "the matrix's determinant is {found}, and must be 1 or -1"
-      :too_large => "the matrix or its inverse has an entry beyond ±{max_entry}"
-    }
-  }
-}
+pub type Problem = problem.Problem
 
 // A symmetry operation, modulo whole lattice translations. It's a plain value of 32 bytes, so
 // assigning one overwrites a record where it is.
@@ -82,6 +75,12 @@ pub fn reduce(rotation: Matrix, translation: Vector) -> Operation fails Problem 
   if determinant != 1 and determinant != -1 { fail :bad_determinant(determinant) }
   if not matrix.fits(matrix.cofactors(rotation)) { fail :too_large }
   pack(rotation, translation)
+}
+
+// Reads text such as "x-y,-y,z+1/2" or "1/2 + X, 0.25 - Y, 2*x + z", and reduces its translation.
+pub fn parse(text: Str) -> Operation fails Problem {
+  [x, y, z] = reader.read_rows(text)
+  reduce([[x[0], x[1], x[2]], [y[0], y[1], y[2]], [z[0], z[1], z[2]]], [x[3], y[3], z[3]])
 }
 
 pub inline fn Operation.rotation(self) -> Matrix {

@@ -1,0 +1,21 @@
+import ./matrix { max_entry }
+
+// Why an operation was refused. `at` counts bytes from the start of the text, starting at 0.
+pub type Problem =
+  | bad_syntax(at: Size)
+  | bad_translation(at: Size)
+  | number_too_large(at: Size)
+  | bad_determinant(Int)
+  | too_large
+
+pub Problem is Shown {
+  fn text(self) -> Text {
+    match self {
+      :bad_syntax(at) => "expected an operation like x-y,-y,z+1/2, but it goes wrong at byte {at}"
+      :bad_translation(at) => "the number at byte {at} isn't a multiple of 1/24"
+      :number_too_large(at) => "the number at byte {at} is too large for 64 bits"
+      :bad_determinant(found) => "the matrix's determinant is {found}, and must be 1 or -1"
+      :too_large => "the matrix or its inverse has an entry beyond ±{max_entry}"
+    }
+  }
+}

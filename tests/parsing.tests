@@ -1,0 +1,113 @@
+import seitz { identity, parse, reduce }
+
+test "the conventional form" {
+  expect parse("x,y,z") == identity()
+  expect parse("x-y,-y,z+1/2") == reduce([[1, -1, 0], [0, -1, 0], [0, 0, 1]], [0, 0, 12])
+  expect parse("-x+1/3,-y+2/3,z") == reduce([[-1, 0, 0], [0, -1, 0], [0, 0, 1]], [8, 16, 0])
+  expect parse("2x+y,x+y,-12x+z").rotation() == [[2, 1, 0], [1, 1, 0], [-12, 0, 1]]
+}
+
+test "other ways to write the same operation" {
+  text = each(
+    "1/2+X,3/4-Y,2*X+Z",
+    " + x + 1 / 2 ,\t- y - 1/4 , 2 * x + z \r\n",
+    "x+0.5,-y+.75,z+2 x",
+    "x-7/2,-y+0.7500000000000000000000000,x+z+x",
+    "1x+0y+012/024,-y+1/2+1/4,2x+z+1.",
+    "x+100000000000000000000.5,-y-2.25,2x+z-100000000000000000000",
+    "x+4611686018427387903/9223372036854775806,-y+9223372036854775807/4,2x+z",
+  )
+
+  expect parse(text) == reduce([[1, 0, 0], [0, -1, 0], [2, 0, 1]], [12, 18, 0])
+}
+
+test "a fraction is accepted exactly when it's a multiple of 1/24" {
+  for denominator in 0..=100 {
+    for numerator in 0..=100 {
+      text = "x,y-{numerator}/{denominator},z"
+      if denominator > 0 and 24 * numerator % denominator == 0 {
+        expect parse(text).translation() == [0, (2400 - 24 * numerator / denominator) % 24, 0]
+      } else {
+        expect parse(text) fails :bad_translation(4)
+      }
+    }
+  }
+}
+
+test "a decimal is accepted exactly when it's a multiple of 1/24" {
+  for n in 0..10_000 {
+    text = "x+3.{n.zero_pad(4)},y,z"
+    if 24 * n % 10_000 == 0 {
+      expect parse(text).translation() == [24 * n / 10_000, 0, 0]
+    } else {
+      expect parse(text) fails :bad_translation(2)
+    }
+  }
+
+  expect parse("x+0.33333333333333333333,y,z") fails :bad_translation(2)
+  expect parse("x+0.50000000000000000001,y,z") fails :bad_translation(2)
+}
+
+test "a bad matrix is refused" {
+  expect parse("x,x,z") fails :bad_determinant(0)
+  expect parse("x,y,1/2") fails :bad_determinant(0)
+  expect parse("x+x,y,z") fails :bad_determinant(2)
+  expect parse("x+32768y,y,z") fails :too_large
+}
+
+test "a number never wraps" {
+  expect parse("18446744073709551617x,y,z") fails :number_too_large(0)
+  expect parse("9223372036854775807x+9223372036854775807x+3x,y,z") fails :number_too_large(21)
+  expect parse("x+1/18446744073709551618,y,z") fails :number_too_large(4)
+}
+
+test "bad syntax is refused where it goes wrong" {
+  (text, at) = each(
+    ("", 0),
+    ("x,y", 3),
+    ("x,y,", 4),
+    ("x,,z", 2),
+    ("x,y,z,", 5),
+    ("x;y;z", 1),
+    ("a,b,c", 0),
+    ("x+,y,z", 2),
+    ("--x,y,z", 1),
+    ("xy,y,z", 1),
+    ("x 1/2,y,z", 2),
+    ("x2,y,z", 1),
+    ("x/2,y,z", 1),
+    ("1/2x,y,z", 3),
+    ("0.5x,y,z", 3),
+    ("2*,y,z", 2),
+    ("*x,y,z", 0),
+    ("x+1/,y,z", 4),
+    ("x+/2,y,z", 2),
+    ("x+1/-2,y,z", 4),
+    ("x+1/2/3,y,z", 5),
+    ("x+1 2,y,z", 4),
+    ("x+.,y,z", 2),
+    ("x+0 .5,y,z", 4),
+    ("x+1e0,y,z", 3),
+    ("x+½,y,z", 2),
+    ("'x,y,z'", 0),
+  )
+
+  expect parse(text) fails :bad_syntax(found) and found == at
+}
+
+test "a refusal says why" {
+  (text, message) = each(
+    ("x,y", "expected an operation like x-y,-y,z+1/2, but it goes wrong at byte 3"),
+    ("x+1/5,y,z", "the number at byte 2 isn't a multiple of 1/24"),
+    ("x+1/99999999999999999999,y,z", "the number at byte 4 is too large for 64 bits"),
+    ("2x,y,z", "the matrix's determinant is 2, and must be 1 or -1"),
+    ("x+40000y,y,z", "the matrix or its inverse has an entry beyond ±32767"),
+  )
+
+  _ = parse(text) catch problem {
+    expect "{problem}" == message
+    return
+  }
+
+  expect false
+}
