@@ -12,6 +12,7 @@ must terminate
 import ./matrix { cofactors_fit, entries_fit, exact_dot, is_product, is_unimodular }
 import ./problem
 import ./reader
+import ./writer
 
 // The number of units of translation in one cell edge.
 pub const denominator = 24
@@ -83,6 +84,11 @@ pub fn parse(text: Str) -> Operation fails Problem {
   reduce([[x[0], x[1], x[2]], [y[0], y[1], y[2]], [z[0], z[1], z[2]]], [x[3], y[3], z[3]])
 }
 
+// Prints the conventional form, such as -x+y,-x,z+2/3.
+Operation is Shown {
+  fn text(self) -> Text { writer.write_rows(@rows()) }
+}
+
 pub inline fn Operation.rotation(self) -> Matrix {
   claim is_rotation(result)
 
@@ -136,6 +142,13 @@ pub fn Operation.inverse(self) -> Operation {
   rotation = matrix.inverse(@rotation())
   turned = matrix.times(rotation, @translation())
   pack(rotation, [-turned[0], -turned[1], -turned[2]])
+}
+
+fn Operation.rows(self) -> [reader.Row; 3] {
+  claim every row in result { writer.is_printable(row) }
+
+  c = @cells
+  [[c[0], c[1], c[2], c[3]], [c[4], c[5], c[6], c[7]], [c[8], c[9], c[10], c[11]]]
 }
 
 inline fn rotation_in(c: [i16; 16]) -> Matrix {
