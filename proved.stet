@@ -1,7 +1,8 @@
 // Laws that involve several calls. This file has no "pub module" line, so the package's users can't
 // import it.
 import ./matrix { Matrix, Vector, exact_dot, is_product }
-import ./seitz { Operation, identity }
+import ./reader
+import ./seitz { Operation, identity, parse }
 
 // In either order, composing an operation with its inverse succeeds, and gives the identity.
 pub proof fn inverse_undoes(operation: Operation) {
@@ -33,6 +34,13 @@ pub proof fn inverse_undoes(operation: Operation) {
 pub proof fn identity_changes_nothing(operation: Operation) {
   claim operation.compose(identity()) == operation
   claim identity().compose(operation) == operation
+}
+
+// Parsing what was printed succeeds, and gives the same operation.
+pub proof fn parsing_undoes_printing(operation: Operation) {
+  claim parse(operation.text()) == operation
+
+  reader.rows_read_back(operation.text(), operation.rows())
 }
 
 // No hidden state can make a closed set of operations look open.

@@ -6,7 +6,13 @@
 //
 // White space may stand between any two of those pieces, except inside a decimal.
 
+part proofs/reading_back
+
+import ./matrix
 import ./problem { Problem }
+import ./writer {
+  column_text, is_printable, multiple_text, operation_text, terms_from, translation_text,
+}
 
 // The coefficients of x, y and z, and then the translation in twenty-fourths.
 pub type Row = [Int; 4]
@@ -33,19 +39,35 @@ pub fn read_rows(text: [u8]) -> [Row; 3] fails Problem {
 // Returns the row, and where it ends.
 fn read_row(text: [u8], start: Size) -> (Row, Size) fails Problem {
   proved require start <= text.size
+
+  spec whole = rest_of_row(text, skip_space(text, start), [0; 4])
+
   claim if succeeds { result.1 <= text.size }
+  claim if whole succeeds { succeeds and result == whole }
 
   var row = [0; 4], at = skip_space(text, start)
   loop {
+    invariant if whole succeeds { rest_of_row(text, at, row) == whole }
     decreases text.size - at
 
-    from = skip_sign(text, at)
-    term = read_term(text, from)
-    value = if has_at(text, at, '-') { -term.value } else { term.value }
-    row[term.column] = row[term.column].checked_add(value) else fail :number_too_large(from)
-    at = term.end
+    (row, at) = add_term(text, at, row)
     if not has_sign_at(text, at) { return (row, at) }
   }
+}
+
+// Reads a term and its sign. Returns the row with that added, and where the term ends.
+inline fn add_term(text: [u8], at: Size, row: Row) -> (Row, Size) fails Problem {
+  proved require at <= text.size
+  claim if succeeds { at < result.1 <= text.size }
+  claim never panics
+  claim terminates
+
+  from = skip_sign(text, at)
+  term = read_term(text, from)
+  value = if has_at(text, at, '-') { -term.value } else { term.value }
+  var sum = row
+  sum[term.column] = row[term.column].checked_add(value) else fail :number_too_large(from)
+  (sum, term.end)
 }
 
 // Reads a term from just after its sign.

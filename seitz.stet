@@ -80,8 +80,10 @@ pub fn reduce(rotation: Matrix, translation: Vector) -> Operation fails Problem 
 
 // Reads text such as "x-y,-y,z+1/2" or "1/2 + X, 0.25 - Y, 2*x + z", and reduces its translation.
 pub fn parse(text: Str) -> Operation fails Problem {
-  [x, y, z] = reader.read_rows(text)
-  reduce([[x[0], x[1], x[2]], [y[0], y[1], y[2]], [z[0], z[1], z[2]]], [x[3], y[3], z[3]])
+  claim if reader.read_rows(text) returns rows { succeeds == is_rotation(matrix_of(rows)) }
+
+  rows = reader.read_rows(text)
+  reduce(matrix_of(rows), [rows[0][3], rows[1][3], rows[2][3]])
 }
 
 // Prints the conventional form, such as -x+y,-x,z+2/3.
@@ -144,11 +146,16 @@ pub fn Operation.inverse(self) -> Operation {
   pack(rotation, [-turned[0], -turned[1], -turned[2]])
 }
 
-fn Operation.rows(self) -> [reader.Row; 3] {
+internal fn Operation.rows(self) -> [reader.Row; 3] {
   claim every row in result { writer.is_printable(row) }
 
   c = @cells
   [[c[0], c[1], c[2], c[3]], [c[4], c[5], c[6], c[7]], [c[8], c[9], c[10], c[11]]]
+}
+
+fn matrix_of(rows: [reader.Row; 3]) -> Matrix {
+  [x, y, z] = rows
+  [[x[0], x[1], x[2]], [y[0], y[1], y[2]], [z[0], z[1], z[2]]]
 }
 
 inline fn rotation_in(c: [i16; 16]) -> Matrix {
