@@ -146,6 +146,22 @@ pub fn Operation.inverse(self) -> Operation {
   pack(rotation, [-turned[0], -turned[1], -turned[2]])
 }
 
+// Moves a point that's given in fractional coordinates. The result may lie outside the unit cell.
+pub inline fn Operation.apply(self, point: [F64; 3]) -> [F64; 3] {
+  claim never allocates
+  claim never frees
+
+  var moved = [0.0; 3]
+  for i in 0..3 {
+    turned = F64(@cells[4 * i]) * point[0]
+      + F64(@cells[4 * i + 1]) * point[1]
+      + F64(@cells[4 * i + 2]) * point[2]
+    moved[i] = turned + F64(@cells[4 * i + 3]) / F64(denominator)
+  }
+
+  moved
+}
+
 internal fn Operation.rows(self) -> [reader.Row; 3] {
   claim every row in result { writer.is_printable(row) }
 

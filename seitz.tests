@@ -93,3 +93,16 @@ test "the largest entries invert and cancel exactly" {
   expect large.compose(large.inverse()) == identity()
   expect large.inverse().compose(large) == identity()
 }
+
+test "applying moves a point, and doesn't bring it back into the cell" {
+  expect parse("x-y,-y,z+1/2").apply([0.125, 0.25, 0.75]) == [-0.125, -0.25, 1.25]
+  expect parse("-x+1/3,-y+2/3,z").apply([0.0, 0.0, 0.0]) == [1.0 / 3.0, 2.0 / 3.0, 0.0]
+}
+
+test "applying agrees with the model" (recipe: Recipe, x: i8, y: i8, z: i8) {
+  operation = made_from(recipe)
+  plain = Model { ..recipe.model(), translation: operation.translation() }
+  expected = plain.moved([x, y, z])
+  moved = operation.apply([F64(x) / 24.0, F64(y) / 24.0, F64(z) / 24.0])
+  for i in 0..3 { expect (24.0 * moved[i] - F64(expected[i])).abs() < 1e-6 }
+}
