@@ -1,0 +1,68 @@
+// Times each call, by rewriting a fixed table with the results for 1,000 operations or atoms.
+import random
+import seitz { Operation }
+import extra/timing
+
+const count = 1000
+
+// Walks at random through the space group Fd-3m.
+fn sample_operations() -> [Operation; count] {
+  generators =
+    ["z,x,y", "y+3/4,x+1/4,-z+1/2", "-x,-y,-z", "x,y+1/2,z+1/2"].map(text => seitz.parse(text))
+  var rng = random.new(1), operations = [seitz.identity(); count]
+  for i in 1..count {
+    operations[i] = operations[i - 1].compose(generators[rng.below(generators.size)])
+  }
+
+  operations
+}
+
+fn main() {
+  operations = sample_operations()
+  texts = operations.map(operation => operation.text())
+  shear = seitz.parse("x+100y,y,z")
+  atoms = List.filled_by(count, i => [F64(i) / 1000.0, F64(i % 7) / 7.0, F64(i % 11) / 11.0])
+  picks = timing.inputs([1, 50, 333, 999])
+
+  var table = copy operations, images = copy atoms
+  report = timing.run((edit bench) => {
+    bench.time("compose", picks, pick => {
+      for i in 0..count { table[i] = operations[pick].compose(operations[i]) }
+      table[pick]
+    })
+
+    bench.time("compose, large entries", picks, pick => {
+      for i in 0..count { table[i] = shear.compose(operations[i]) }
+      table[pick]
+    })
+
+    bench.time("inverse", picks, pick => {
+      for i in 0..count { table[i] = operations[i].inverse() }
+      table[pick]
+    })
+
+    bench.time("reduce", picks, pick => {
+      for i in 0..count {
+        table[i] = seitz.reduce(operations[i].rotation(), [pick, i, -i])
+      }
+
+      table[pick]
+    })
+
+    bench.time("apply", picks, pick => {
+      operation = operations[pick]
+      for i, atom in atoms { images[i] = operation.apply(atom) }
+      images[pick]
+    })
+
+    bench.time("parse", picks, pick => {
+      for i, text in texts { table[i] = seitz.parse(text) }
+      table[pick]
+    })
+
+    bench.time("text", picks, _ => operations.sum(operation => operation.text().size))
+  })
+
+  Console.print("Each row is {count} calls, so a microsecond here is a nanosecond for one call.")
+  Console.print(report.text())
+}
