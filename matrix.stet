@@ -131,6 +131,10 @@ pub const unit: Matrix = [[1, 0, 0], [0, 1, 0], [0, 0, 1]]
 pub inline fn inverse(m: Matrix) -> Matrix {
   proved require entries_fit(m), cofactors_fit(m), is_unimodular(m)
   claim is_product(m, result, unit), is_product(result, m, unit)
+  claim every i in 0..3 {
+    every j in 0..3 { result[i][j] == cofactor(m, j, i) * exact_determinant(m) }
+  }
+
   claim entries_fit(result), cofactors_fit(result), is_unimodular(result)
 
   adjugate = transposed(cofactors(m))

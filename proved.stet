@@ -2,7 +2,7 @@
 // import it.
 import ./matrix { Matrix, Vector, exact_dot, is_product }
 import ./reader
-import ./seitz { Operation, identity, parse }
+import ./seitz { Operation, identity, is_composition, parse }
 
 // In either order, composing an operation with its inverse succeeds, and gives the identity.
 pub proof fn inverse_undoes(operation: Operation) {
@@ -10,30 +10,17 @@ pub proof fn inverse_undoes(operation: Operation) {
   claim operation.inverse().compose(operation) == identity()
 
   inverse = operation.inverse()
-  prove every i in 0..3 {
-    (
-      exact_dot(operation.rotation()[i], inverse.translation()) + operation.translation()[i]
-    ).floor_mod(24) == 0
-  } by {
-    translations_cancel(
-      operation.rotation(),
-      inverse.rotation(),
-      operation.translation(),
-      inverse.translation(),
-      i,
-    )
-  }
-
-  prove every i in 0..3 {
-    (
-      exact_dot(inverse.rotation()[i], operation.translation()) + inverse.translation()[i]
-    ).floor_mod(24) == 0
-  }
+  inverses_cancel(operation, inverse)
+  is_the_product(operation, inverse, identity())
+  is_the_product(inverse, operation, identity())
 }
 
 pub proof fn identity_changes_nothing(operation: Operation) {
   claim operation.compose(identity()) == operation
   claim identity().compose(operation) == operation
+
+  is_the_product(operation, identity(), operation)
+  is_the_product(identity(), operation, operation)
 }
 
 // Parsing what was printed succeeds, and gives the same operation.
@@ -71,6 +58,29 @@ spec fn moved(operation: Operation, i: Int, x: Int, y: Int, z: Int) -> Int {
 
   row = operation.rotation()[i]
   row[0] * x + row[1] * y + row[2] * z + operation.translation()[i]
+}
+
+proof fn is_the_product(a: Operation, b: Operation, product: Operation) {
+  require is_composition(a, b, product)
+  claim a.compose(b) == product
+
+  prove matrix.product(a.rotation(), b.rotation()) == product.rotation()
+  prove seitz.product_fits(a, b)
+  prove a.compose(b).rotation() == product.rotation()
+  prove a.compose(b).translation() == product.translation()
+
+  equality_is_by_meaning(a.compose(b), product)
+}
+
+proof fn inverses_cancel(a: Operation, b: Operation) {
+  require seitz.is_inverse(a, b)
+  claim is_composition(a, b, identity()), is_composition(b, a, identity())
+
+  prove every i in 0..3 {
+    (exact_dot(a.rotation()[i], b.translation()) + a.translation()[i]).floor_mod(24) == 0
+  } by {
+    translations_cancel(a.rotation(), b.rotation(), a.translation(), b.translation(), i)
+  }
 }
 
 proof fn translations_cancel(m: Matrix, n: Matrix, t: Vector, u: Vector, i: Int) {

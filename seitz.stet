@@ -9,6 +9,10 @@ must be proved
 must not panic
 must terminate
 
+import hint
+import ./cells {
+  Cells, are_small, is_reduced, rotation_in, small_inverse, small_product, translation_in,
+}
 import ./matrix { cofactors_fit, entries_fit, exact_dot, is_product, is_unimodular }
 import ./problem
 import ./reader
@@ -29,13 +33,9 @@ pub type Problem = problem.Problem
 
 // A symmetry operation, modulo whole lattice translations. It's a plain value of 32 bytes, so
 // assigning one overwrites a record where it is.
-//
-// The cells are the 4 by 4 Seitz matrix, row by row, which fills one vector register. The last
-// column is the translation. The last row is never needed, and is kept at 0 so that `==` works.
-pub type Operation { cells: [i16; 16] }
+pub type Operation { cells: Cells }
   claim is_rotation(rotation_in(@cells))
-  claim every i in 0..3 { 0 <= @cells[4 * i + 3] < 24 }
-  claim every k in 12..16 { @cells[k] == 0 }
+  claim is_reduced(@cells)
 
 Operation is Equal
 
@@ -101,49 +101,43 @@ pub inline fn Operation.rotation(self) -> Matrix {
 pub inline fn Operation.translation(self) -> Vector {
   claim every i in 0..3 { 0 <= result[i] < 24 }
 
-  [@cells[3], @cells[7], @cells[11]]
+  translation_in(@cells)
 }
 
-// Returns the operation that does `first` and then this one, which is the Seitz product
-// {A|a}{B|b} = {AB|Ab+a}. It fails only with :too_large, if AB or its inverse doesn't fit.
-pub fn Operation.compose(self, first: Operation) -> Operation fails Problem {
-  spec exact = matrix.product(@rotation(), first.rotation())
-
-  claim succeeds == (entries_fit(exact) and cofactors_fit(exact))
-  claim if fails { fails :too_large }
-  claim if succeeds { is_product(@rotation(), first.rotation(), result.rotation()) }
-  claim if succeeds {
-    every i in 0..3 {
-      result.translation()[i]
-        == (exact_dot(@rotation()[i], first.translation()) + @translation()[i]).floor_mod(24)
-    }
+// Returns the operation that does `first` and then this one. It fails only with :too_large, if the
+// product's matrix or its inverse doesn't fit.
+pub simd fn Operation.compose(self, first: Operation) -> Operation fails Problem {
+  claim if product_fits(self, first) {
+    succeeds and is_composition(self, first, result)
+  } else {
+    fails :too_large
   }
 
   claim never allocates
   claim never frees
+  claim never panics
+  claim terminates
 
-  rotation = matrix.product(@rotation(), first.rotation())
-  if not matrix.fits(rotation) or not matrix.fits(matrix.cofactors(rotation)) { fail :too_large }
-  proof matrix.determinants_multiply(@rotation(), first.rotation(), rotation)
-  turned = matrix.times(@rotation(), first.translation())
-  own = @translation()
-  pack(rotation, [turned[0] + own[0], turned[1] + own[1], turned[2] + own[2]])
+  if not are_small(@cells, first.cells) { return compose_large(self, first) }
+  product = small_product(@cells, first.cells)
+  proof cells.small_product_fits(@cells, first.cells, rotation_in(product))
+  proof matrix.determinants_multiply(@rotation(), first.rotation(), rotation_in(product))
+  prove rotation_in(product) == matrix.product(@rotation(), first.rotation())
+  Operation { cells: product }
 }
 
 // Returns the operation that undoes this one.
-pub fn Operation.inverse(self) -> Operation {
-  claim is_product(@rotation(), result.rotation(), matrix.unit)
-  claim is_product(result.rotation(), @rotation(), matrix.unit)
-  claim every i in 0..3 {
-    result.translation()[i] == (-exact_dot(result.rotation()[i], @translation())).floor_mod(24)
-  }
-
+pub simd fn Operation.inverse(self) -> Operation {
+  claim is_inverse(self, result)
   claim never allocates
   claim never frees
+  claim never panics
+  claim terminates
 
-  rotation = matrix.inverse(@rotation())
-  turned = matrix.times(rotation, @translation())
-  pack(rotation, [-turned[0], -turned[1], -turned[2]])
+  if not are_small(@cells, @cells) { return invert_large(self) }
+  inverse = small_inverse(@cells)
+  prove rotation_in(inverse) == matrix.inverse(@rotation())
+  Operation { cells: inverse }
 }
 
 // Moves a point that's given in fractional coordinates. The result may lie outside the unit cell.
@@ -162,6 +156,33 @@ pub inline fn Operation.apply(self, point: [F64; 3]) -> [F64; 3] {
   moved
 }
 
+// This and invert_large handle entries of any size. They're kept out of line, so that the vector
+// code's callers don't pay for their registers.
+fn compose_large(second: Operation, first: Operation) -> Operation fails Problem {
+  claim if product_fits(second, first) {
+    succeeds and is_composition(second, first, result)
+  } else {
+    fails :too_large
+  }
+
+  hint.no_inline()
+  rotation = matrix.product(second.rotation(), first.rotation())
+  if not matrix.fits(rotation) or not matrix.fits(matrix.cofactors(rotation)) { fail :too_large }
+  proof matrix.determinants_multiply(second.rotation(), first.rotation(), rotation)
+  turned = matrix.times(second.rotation(), first.translation())
+  own = second.translation()
+  pack(rotation, [turned[0] + own[0], turned[1] + own[1], turned[2] + own[2]])
+}
+
+fn invert_large(operation: Operation) -> Operation {
+  claim is_inverse(operation, result)
+
+  hint.no_inline()
+  rotation = matrix.inverse(operation.rotation())
+  turned = matrix.times(rotation, operation.translation())
+  pack(rotation, [-turned[0], -turned[1], -turned[2]])
+}
+
 internal fn Operation.rows(self) -> [reader.Row; 3] {
   claim every row in result { writer.is_printable(row) }
 
@@ -172,10 +193,6 @@ internal fn Operation.rows(self) -> [reader.Row; 3] {
 fn matrix_of(rows: [reader.Row; 3]) -> Matrix {
   [x, y, z] = rows
   [[x[0], x[1], x[2]], [y[0], y[1], y[2]], [z[0], z[1], z[2]]]
-}
-
-inline fn rotation_in(c: [i16; 16]) -> Matrix {
-  [[c[0], c[1], c[2]], [c[4], c[5], c[6]], [c[8], c[9], c[10]]]
 }
 
 // Stores a matrix that's known to be valid, and reduces the translation.
@@ -204,4 +221,28 @@ inline fn pack(m: Matrix, t: Vector) -> Operation {
       0,
     ],
   }
+}
+
+// The claims above are written in terms of these definitions, which are never compiled.
+
+// The Seitz product, {A|a}{B|b} = {AB|Ab+a}.
+pub spec fn is_composition(a: Operation, b: Operation, product: Operation) -> Bool {
+  is_product(a.rotation(), b.rotation(), product.rotation()) and every i in 0..3 {
+    product.translation()[i]
+      == (exact_dot(a.rotation()[i], b.translation()) + a.translation()[i]).floor_mod(24)
+  }
+}
+
+pub spec fn product_fits(a: Operation, b: Operation) -> Bool {
+  product = matrix.product(a.rotation(), b.rotation())
+  entries_fit(product) and cofactors_fit(product)
+}
+
+// The inverse of {A|a} is {B|-Ba}, where B is the inverse of A.
+pub spec fn is_inverse(a: Operation, b: Operation) -> Bool {
+  is_product(a.rotation(), b.rotation(), matrix.unit)
+    and is_product(b.rotation(), a.rotation(), matrix.unit)
+    and every i in 0..3 {
+      b.translation()[i] == (-exact_dot(b.rotation()[i], a.translation())).floor_mod(24)
+    }
 }

@@ -106,3 +106,34 @@ test "applying agrees with the model" (recipe: Recipe, x: i8, y: i8, z: i8) {
   moved = operation.apply([F64(x) / 24.0, F64(y) / 24.0, F64(z) / 24.0])
   for i in 0..3 { expect (24.0 * moved[i] - F64(expected[i])).abs() < 1e-6 }
 }
+
+test "every matrix of -1, 0 and 1 is judged, inverted and composed as the model says" {
+  other = Model { rotation: [[1, -1, 0], [1, 0, 0], [-1, 1, -1]], translation: [23, 7, 12] }
+  var accepted = 0
+  for n in 0..19_683 {
+    var plain = Model { rotation: [[0; 3]; 3], translation: [n % 24, n / 24 % 24, 23] }
+    for k in 0..9 { plain.rotation[k / 3][k % 3] = n / 3.pow(k) % 3 - 1 }
+    operation = reduce(plain.rotation, plain.translation) catch :bad_determinant(_) { continue }
+    accepted += 1
+    expect_product(plain, other)
+    expect_product(other, plain)
+    expect operation.compose(operation.inverse()) == identity()
+  }
+
+  expect accepted == 6960  // The known count of those whose determinant is 1 or -1.
+}
+
+test "entries on both sides of the vector code's limit" {
+  n = each(-8, -7, -6, -5, 5, 6, 7, 8)
+  a = Model {
+    rotation: [[n, n - n.sign(), n], [n.sign(), n.sign(), n], [0, 0, 1]],
+    translation: [23, 23, 23],
+  }
+
+  b = Model { rotation: [[1, 0, 0], [n, 1, 0], [n, -n, -1]], translation: [23, 23, 23] }
+  for left in [a, b] {
+    for right in [a, b] { expect_product(left, right) }
+    operation = reduce(left.rotation, left.translation)
+    expect operation.inverse() == invert_large(operation)
+  }
+}
