@@ -140,6 +140,28 @@ pub simd fn Operation.inverse(self) -> Operation {
   Operation { cells: inverse }
 }
 
+// Adds any translation in twenty-fourths, such as a centering vector, and reduces the sum. Unlike
+// `reduce`, it has no matrix to check, so it can't fail.
+pub inline fn Operation.translated(self, shift: Vector) -> Operation {
+  claim result.rotation() == @rotation()
+  claim every i in 0..3 {
+    result.translation()[i] == (@translation()[i] + shift[i]).floor_mod(24)
+  }
+
+  claim never allocates
+  claim never frees
+
+  var moved = @cells
+  for i in 0..3 {
+    // The shift is reduced first, since adding it as it is could overflow.
+    sum = @cells[4 * i + 3] + shift[i].floor_mod(denominator)
+    moved[4 * i + 3] = i16(sum - denominator * Int(sum >= denominator))
+  }
+
+  prove rotation_in(moved) == @rotation()
+  Operation { cells: moved }
+}
+
 // Moves a point that's given in fractional coordinates. The result may lie outside the unit cell.
 pub inline fn Operation.apply(self, point: [F64; 3]) -> [F64; 3] {
   claim never allocates

@@ -137,3 +137,13 @@ test "entries on both sides of the vector code's limit" {
     expect operation.inverse() == invert_large(operation)
   }
 }
+
+test "a shift is added after the rotation, and reduced" {
+  operation = parse("-x+1/2,-y+23/24,z+1/24")
+  expect operation.translated([12, 12, 0]) == parse("-x,-y+11/24,z+1/24")
+  expect operation.translated([Int.min_value(), Int.max_value(), -2]).translation() == [4, 6, 23]
+}
+
+test "shifting is composing with a pure translation" (recipe: Recipe, shift: [Int; 3]) {
+  expect made_from(recipe).translated(shift) == reduce(unit, shift).compose(made_from(recipe))
+}

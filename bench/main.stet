@@ -49,6 +49,11 @@ fn main() {
       table[pick]
     })
 
+    bench.time("translated", picks, pick => {
+      for i in 0..count { table[i] = operations[i].translated([pick, i, -i]) }
+      table[pick]
+    })
+
     bench.time("apply", picks, pick => {
       operation = operations[pick]
       for i, atom in atoms { images[i] = operation.apply(atom) }
