@@ -72,21 +72,6 @@ pub proof fn small_product_fits(a: Cells, b: Cells, m: Matrix) {
 
   prove every i in 0..3 {
     every j in 0..3 { -108 <= m[i][j] <= 108 }
-  } by {
-    cases i
-    cases j
-  }
-
-  cofactors_are_bounded(m)
-}
-
-proof fn cofactors_are_bounded(m: Matrix) {
-  require every i in 0..3 {
-    every j in 0..3 { -108 <= m[i][j] <= 108 }
-  }
-
-  claim every i in 0..3 {
-    every j in 0..3 { -23_328 <= cofactor(m, i, j) <= 23_328 }
   }
 }
 

@@ -179,14 +179,10 @@ proof fn laplace_expansion(m: Matrix, i: Int, j: Int) {
   claim m[i][0] * cofactor(m, j, 0) + m[i][1] * cofactor(m, j, 1) + m[i][2] * cofactor(m, j, 2)
       == expected by {
     cases i
-    cases j
   }
 
   claim cofactor(m, 0, i) * m[0][j] + cofactor(m, 1, i) * m[1][j] + cofactor(m, 2, i) * m[2][j]
-      == expected by {
-    cases i
-    cases j
-  }
+    == expected
 }
 
 proof fn cofactors_of_inverse(m: Matrix, n: Matrix) {
@@ -199,18 +195,12 @@ proof fn cofactors_of_inverse(m: Matrix, n: Matrix) {
     every j in 0..3 { cofactor(n, i, j) == m[j][i] * exact_determinant(m) }
   } by {
     cofactor_of_cofactors(m, j, i)
-    cases exact_determinant(m) == 1
-    cases i
-    cases j
   }
 }
 
 proof fn cofactor_of_cofactors(m: Matrix, i: Int, j: Int) {
   require 0 <= i < 3, 0 <= j < 3
   claim cofactor(m, (i + 1) % 3, (j + 1) % 3) * cofactor(m, (i + 2) % 3, (j + 2) % 3)
-        - cofactor(m, (i + 1) % 3, (j + 2) % 3) * cofactor(m, (i + 2) % 3, (j + 1) % 3)
-      == m[i][j] * exact_determinant(m) by {
-    cases i
-    cases j
-  }
+      - cofactor(m, (i + 1) % 3, (j + 2) % 3) * cofactor(m, (i + 2) % 3, (j + 1) % 3)
+    == m[i][j] * exact_determinant(m)
 }

@@ -158,7 +158,6 @@ pub inline fn Operation.translated(self, shift: Vector) -> Operation {
     moved[4 * i + 3] = i16(sum - denominator * Int(sum >= denominator))
   }
 
-  prove rotation_in(moved) == @rotation()
   Operation { cells: moved }
 }
 

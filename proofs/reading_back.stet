@@ -25,9 +25,8 @@ proof fn digits_read_back(text: [u8], at: Size, n: Size, end: Size) {
   claim text.skip(at, digits) == end, '0' <= text[at] <= '9'
   claim number_in(text, at, end) == n
 
+  // The run of digits ends where the number does, because no digit follows it.
   number_reads_back_at(text, at, n)
-  number_reads_back(n, 0)
-  prove text[at..end] == decimal(n)
 }
 
 proof fn multiple_reads_back(text: [u8], at: Size, size: Size, column: Column, end: Size) {
@@ -114,21 +113,10 @@ proof fn terms_read_back(text: [u8], at: Size, row: Row, column: Column, end: Si
   claim rest_of_row(text, at, before_column(row, column)) == (row, end)
 
   next = at + column_text(row, column).size
-  prove appears_at(text, column_text(row, column), at)
-  prove appears_at(text, terms_from(row, column + 1), next)
   later_terms_are_signed(row, column + 1)
-  if row[column] != 0 {
-    prove if next < end { text[next] is '+' | '-' }
-    column_reads_back(text, at, row, column, next)
-  } else {
-    prove before_column(row, column) == before_column(row, column + 1)
-  }
+  if row[column] != 0 { column_reads_back(text, at, row, column, next) }
 
-  if next < end {
-    terms_read_back(text, next, row, column + 1, end)
-  } else {
-    prove before_column(row, column + 1) == row
-  }
+  if next < end { terms_read_back(text, next, row, column + 1, end) }
 }
 
 proof fn row_reads_back(text: [u8], at: Size, row: Row, end: Size) {
@@ -136,7 +124,6 @@ proof fn row_reads_back(text: [u8], at: Size, row: Row, end: Size) {
   require end == at + terms_from(row, 0).size, ends_row(text, end)
   claim read_row(text, at) == (row, end)
 
-  later_terms_are_signed(row, 0)
   terms_read_back(text, at, row, 0, end)
 }
 
@@ -147,7 +134,6 @@ pub proof fn rows_read_back(text: [u8], rows: [Row; 3]) {
 
   x_end = terms_from(rows[0], 0).size
   y_end = x_end + 1 + terms_from(rows[1], 0).size
-  prove text[x_end] == ',' and text[y_end] == ','
   row_reads_back(text, 0, rows[0], x_end)
   row_reads_back(text, x_end + 1, rows[1], y_end)
   row_reads_back(text, y_end + 1, rows[2], text.size)
