@@ -2,7 +2,6 @@
 // them. That's for operations whose entries are small, as those of space groups are in every
 // standard setting. Each loop here is over the lanes of a vector.
 
-import arrays
 import ./matrix {
   Matrix, Vector, cofactor, exact_determinant, exact_dot, is_product, is_unimodular,
 }
@@ -17,7 +16,8 @@ const max_small = 6
 // A multiple of 24 that lifts any translation here above 0, since an unsigned remainder is cheaper.
 const lift = 24 * 256
 
-const matrix_mask: [u16; 16] = arrays.filled_by(k => if k % 4 == 3 { u16(0) } else { 0xffff })
+// Keeps the entries of a row, and clears its translation.
+const entry_mask: [u16; 4] = [0xffff, 0xffff, 0xffff, 0]
 
 pub inline fn rotation_in(c: Cells) -> Matrix {
   [[c[0], c[1], c[2]], [c[4], c[5], c[6]], [c[8], c[9], c[10]]]
@@ -40,7 +40,7 @@ pub inline fn are_small(a: Cells, b: Cells) -> Bool {
   var x = [u16(0); 16], y = [u16(0); 16], largest: u16 = 0
   for k in 0..16 { x[k] = u16.wrap(a[k] +% max_small) }
   for k in 0..16 { y[k] = u16.wrap(b[k] +% max_small) }
-  for k in 0..16 { largest = max(largest, max(x[k], y[k]) & matrix_mask[k]) }
+  for k in 0..16 { largest = max(largest, max(x[k], y[k]) & entry_mask[k % 4]) }
   largest <= 2 * max_small
 }
 

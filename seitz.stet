@@ -9,7 +9,6 @@ must be proved
 must not panic
 must terminate
 
-import hint
 import ./cells {
   Cells, are_small, is_reduced, rotation_in, small_inverse, small_product, translation_in,
 }
@@ -177,8 +176,7 @@ pub inline fn Operation.apply(self, point: [F64; 3]) -> [F64; 3] {
   moved
 }
 
-// This and invert_large handle entries of any size. They're kept out of line, so that the vector
-// code's callers don't pay for their registers.
+// This and invert_large handle entries of any size, one at a time.
 fn compose_large(second: Operation, first: Operation) -> Operation fails Problem {
   claim if product_fits(second, first) {
     succeeds and is_composition(second, first, result)
@@ -186,7 +184,6 @@ fn compose_large(second: Operation, first: Operation) -> Operation fails Problem
     fails :too_large
   }
 
-  hint.no_inline()
   rotation = matrix.product(second.rotation(), first.rotation())
   if not matrix.fits(rotation) or not matrix.fits(matrix.cofactors(rotation)) { fail :too_large }
   proof matrix.determinants_multiply(second.rotation(), first.rotation(), rotation)
@@ -198,7 +195,6 @@ fn compose_large(second: Operation, first: Operation) -> Operation fails Problem
 fn invert_large(operation: Operation) -> Operation {
   claim is_inverse(operation, result)
 
-  hint.no_inline()
   rotation = matrix.inverse(operation.rotation())
   turned = matrix.times(rotation, operation.translation())
   pack(rotation, [-turned[0], -turned[1], -turned[2]])
