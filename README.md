@@ -1,3 +1,74 @@
 # seitz
 
-Exact arithmetic on crystallographic symmetry operations, such as `x-y,-y,z+1/2`.
+Parses, composes, inverts, reduces and prints crystallographic symmetry operations, such as `x-y,-y,z+1/2`. The arithmetic is exact: an operation is an integer matrix and a translation in twenty-fourths of a cell edge, each component of which is in [0, 24).
+
+Add the package to your program with `stet add PATH_TO_THIS_FOLDER crystal/seitz`.
+
+```stet
+import crystal/seitz
+
+fn main() {
+  screw = seitz.parse("-y, x-y, 2/3+z")
+  twofold = seitz.parse("y,x,-z")
+
+  Console.print("{screw.compose(twofold)}")  // -x,-x+y,-z+2/3
+  Console.print("{screw.inverse()}")  // -x+y,-x,z+1/3
+  Console.print("{screw.translated([0, -6, 32])}")  // -y,x-y+3/4,z
+  Console.print("{twofold.apply([0.5, 0.25, 0.125])}")  // [0.25, 0.5, -0.125]
+
+  // Assigning a result overwrites the record where it is, so this loop doesn't touch the heap.
+  var powers = [seitz.identity(); 4]
+  for i in 1..4 { powers[i] = screw.compose(powers[i - 1]) }
+  Console.print("{powers[3] == seitz.identity()}")  // true
+
+  _ = seitz.parse("x+1/5,y,z") catch problem {
+    Console.print("{problem}")  // the number at byte 2 isn't a multiple of 1/24
+  }
+}
+```
+
+An `Operation` is a plain value of 32 bytes. Two are `==` when they differ only by whole lattice translations, and one can be the key of a Set or a Map.
+
+| Call | What it gives | Time |
+|-|-|-:|
+| `parse(text)` | The operation that the text describes | 115 ns |
+| `reduce(matrix, translation)` | An operation from a matrix's rows and any translation in twenty-fourths | 17 ns |
+| `identity()` | `x,y,z` | |
+| `a.compose(b)` | The operation that does `b` and then `a` | 5 ns |
+| `a.inverse()` | The operation that undoes `a` | 10 ns |
+| `a.translated(shift)` | `a` and then a shift in twenty-fourths, reduced | 10 ns |
+| `a.apply(point)` | The image of a point in fractional coordinates, which may be outside the cell | 1.3 ns |
+| `a.rotation()`, `a.translation()` | The matrix's rows, and the translation in twenty-fourths | |
+| `a.text()`, `"{a}"` | The conventional form, with fractions in lowest terms | 70 ns |
+
+The times are the best that bench/main.stet measured on a Xeon with AVX2. If a matrix has an entry beyond ±6, composing takes about 35 ns, and inverting is slower too.
+
+demo/main.stet generates a space group in a fixed table, and expands an atom. Build it with `stet build demo/main.stet -o tmp/demo`, and run `tmp/demo` for quartz, or give it generators, as in `tmp/demo -x,y+1/2,-z+1/2 -x,-y,-z`.
+
+## What's accepted
+Text has three rows with commas between them. A row is a sum of terms in any order, such as `x`, `-Y`, `2z`, `2*z`, `1/2`, `0.25` and `3`, with or without spaces. Only `parse`, `reduce` and `compose` can fail, each with a `Problem`:
+
+| Problem | Why |
+|-|-|
+| `:bad_syntax(at)` | The text goes wrong at that byte, counting from 0. |
+| `:bad_translation(at)` | That number isn't exactly a multiple of 1/24. Write `1/3`, since `0.3333` isn't one. |
+| `:number_too_large(at)` | A coefficient, a numerator or a denominator doesn't fit in an Int. |
+| `:bad_determinant(n)` | The matrix's determinant isn't 1 or -1. |
+| `:too_large` | The matrix or its inverse has an entry beyond ±32,767. This is the only way that `compose` fails. |
+
+## What's proved
+- Every operation has a determinant of 1 or -1, and each component of its translation is in [0, 24).
+- `reduce` accepts exactly the matrices that have such a determinant and are within the limit. It keeps the matrix, and drops only whole lattice translations, as does `translated`.
+- `compose` gives the exact Seitz product whenever that's within the limit, and otherwise fails. The product moves a point as the two operations do in turn, up to a lattice translation.
+- Composing any operation with its inverse, in either order, succeeds and gives the identity with zero translation.
+- Parsing any operation's printed text succeeds, and gives the same operation.
+- Two operations are `==` exactly when their matrices and translations are.
+- `compose`, `inverse`, `reduce`, `translated` and `apply` never allocate or free memory. That isn't checked for JavaScript builds.
+- No call panics or runs forever, unless printing runs out of memory.
+
+## What's only tested
+- Reading text in any form but the printed one, and where and why text is refused. Deciding whether a fraction is a multiple of 1/24 is proved, and so is judging a matrix, but finding their numbers in such text is only tested.
+- That the printed form is the conventional one.
+- The results of `apply`, which are floats and so are rounded.
+
+The tests also compare the arithmetic with a plain model, and generate five known space groups.
