@@ -1,5 +1,8 @@
 // Laws that involve several calls. This file has no "pub module" line, so the package's users can't
 // import it.
+
+must be proved
+
 import ./matrix { Matrix, Vector, exact_dot, is_product }
 import ./reader
 import ./seitz { Operation, identity, is_composition, parse }
