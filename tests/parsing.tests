@@ -21,6 +21,23 @@ test "other ways to write the same operation" {
   expect parse(text) == reduce([[1, 0, 0], [0, -1, 0], [2, 0, 1]], [12, 18, 0])
 }
 
+test "white space may follow every kind of term" {
+  (term, text) = each(
+    ("0.5", "-x+1/2,y,z"),
+    (".5", "-x+1/2,y,z"),
+    ("1.", "-x,y,z"),
+    ("1/2", "-x+1/2,y,z"),
+    ("3", "-x,y,z"),
+    ("y", "-x+y,y,z"),
+    ("2y", "-x+2y,y,z"),
+    ("2*y", "-x+2y,y,z"),
+  )
+
+  space = each(" ", "\t", "\r\n")
+  expect parse("{term}{space}-{space}x,y,z").text() == text
+  expect parse("-x+{term}{space},y,z").text() == text
+}
+
 test "a fraction is accepted exactly when it's a multiple of 1/24" {
   for denominator in 0..=100 {
     for numerator in 0..=100 {
@@ -59,6 +76,16 @@ test "a number never wraps" {
   expect parse("18446744073709551617x,y,z") fails :number_too_large(0)
   expect parse("9223372036854775807x+9223372036854775807x+3x,y,z") fails :number_too_large(21)
   expect parse("x+1/18446744073709551618,y,z") fails :number_too_large(4)
+}
+
+test "a number that's too large is refused, and isn't read as some other number" {
+  n = each("9223372036854775808", "99999999999999999999")
+  expect parse("x+{n}/7,y,z") fails :number_too_large(2)
+  expect parse("x+{n}/2,y,z") fails :number_too_large(2)
+  expect parse("x+0/{n},y,z") fails :number_too_large(4)
+  expect parse("x+{n}/{n},y,z") fails :number_too_large(2)
+  expect parse("x+{n}y,y,z") fails :number_too_large(2)
+  expect parse("x-{n}*y,y,z") fails :number_too_large(2)
 }
 
 test "bad syntax is refused where it goes wrong" {
