@@ -15,8 +15,9 @@
 
 ## Other rules
 - Terms that repeat are added up, so `x+x` is `2x` and `x+1/2+1/4` is `x+3/4`. Each number has to be a multiple of 1/24 by itself, so `x+1/48+1/48` is refused.
+- A row's coefficients are added from left to right, and each sum on the way has to fit in an Int. A whole number or a decimal may have any number of digits.
 - A denominator of 0 is refused as a bad translation.
 - A coefficient is written as a whole number before its letter. `x/2`, `1.0x` and `x*2` are bad syntax, as are two signs in a row and quotes around the text.
 - Spaces, tabs and line ends may stand anywhere but inside a run of digits or a decimal.
-- If text has several faults, the first one in its syntax or numbers is reported before any in its matrix. A matrix with an entry over the limit is too large, whatever its determinant.
+- If text has several faults, the first one in its syntax or numbers is reported before any in its matrix. A term's form is judged before its numbers, and their size before their value. A matrix with an entry over the limit is too large, whatever its determinant.
 - A row is printed with its terms in the order x, y, z and then the translation, in lower case, without spaces or `*`, as in `-x+2y+5/6`.
