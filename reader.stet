@@ -6,9 +6,13 @@
 //
 // White space may stand between any two of those pieces, except inside a decimal.
 
-part proofs/reading_back
+part proofs/numbers, proofs/terms, proofs/reading_back
 
 import ./matrix
+import ./notation {
+  Sum, axis_of, in_24ths, is_digits, decimal_meaning, fraction_meaning, multiple_meaning,
+  int_meaning, term_meaning, trimmed,
+}
 import ./problem { Problem }
 import ./writer {
   column_text, is_printable, multiple_text, operation_text, terms_from, translation_text,
