@@ -5,9 +5,43 @@
 // that one slip can't change both.
 
 pub const spaces = ascii_set(" \t\r\n")
+pub const signs = ascii_set("+-")
 
 // A sum of terms. Its translation is in twenty-fourths, and isn't reduced.
 pub spec data Sum { x: Int = 0, y: Int = 0, z: Int = 0, translation: Int = 0 }
+
+// The three rows of an operation. This is none if the syntax is bad, a translation isn't a multiple
+// of 1/24, or a number is too large. It doesn't judge the matrix.
+pub spec fn text_meaning(text: [u8]) -> [Sum; 3]? {
+  rows = text.parts(',')
+  if rows.size != 3 { return none }
+  [try row_meaning(rows[0]), try row_meaning(rows[1]), try row_meaning(rows[2])]
+}
+
+pub spec fn row_meaning(row: [u8]) -> Sum? { with_terms(Sum {}, row.trim_start_chars(spaces)) }
+
+// Adds terms to a sum. Each term runs up to the next sign, so only the first can be without one.
+pub spec fn with_terms(sum: Sum, terms: [u8]) -> Sum? {
+  decreases terms.size
+
+  from = if signs.has(try terms.first()) { 1 } else { 0 }
+  end = terms.skip_out(from, signs)
+  term = try term_meaning(trimmed(terms[from..end]))
+  total = try with_term(sum, if terms[0] == '-' { -1 } else { 1 }, term)
+  if end == terms.size { total } else { with_terms(total, terms[end..]) }
+}
+
+// Each coefficient has to fit in an Int all along the row.
+pub spec fn with_term(sum: Sum, sign: Int, term: Sum) -> Sum? {
+  total = Sum {
+    x: sum.x + sign * term.x,
+    y: sum.y + sign * term.y,
+    z: sum.z + sign * term.z,
+    translation: sum.translation + sign * term.translation,
+  }
+
+  if is_int(total.x) and is_int(total.y) and is_int(total.z) { total } else { none }
+}
 
 // A term without its sign: a fraction, a decimal, a multiple of an axis or a whole number.
 pub spec fn term_meaning(term: [u8]) -> Sum? {
@@ -56,3 +90,5 @@ pub spec fn is_digits(text: [u8]) -> Bool {
 }
 
 pub spec fn trimmed(text: [u8]) -> [u8] { text.trim_chars(spaces) }
+
+spec fn is_int(n: Int) -> Bool { Int.min_value() <= n <= Int.max_value() }

@@ -6,12 +6,12 @@
 //
 // White space may stand between any two of those pieces, except inside a decimal.
 
-part proofs/numbers, proofs/terms, proofs/reading_back
+part proofs/numbers, proofs/terms, proofs/rows, proofs/reading_back
 
 import ./matrix
 import ./notation {
-  Sum, axis_of, in_24ths, is_digits, decimal_meaning, fraction_meaning, multiple_meaning,
-  int_meaning, term_meaning, trimmed,
+  Sum, axis_of, row_meaning, text_meaning, with_term, with_terms, in_24ths, is_digits,
+  decimal_meaning, fraction_meaning, multiple_meaning, int_meaning, term_meaning, trimmed,
 }
 import ./problem { Problem }
 import ./writer {
@@ -30,6 +30,14 @@ const white_space = ascii_set(" \t\r\n")
 // A term adds its value to one column of a row. It ends after any white space that follows it.
 data Term { column: Column, value: Int, end: Size }
 
+// Whether a row that was read is this sum, apart from whole lattice translations.
+pub spec fn is_sum(row: Row, sum: Sum) -> Bool {
+  row[0] == sum.x
+    and row[1] == sum.y
+    and row[2] == sum.z
+    and row[3].floor_mod(24) == sum.translation.floor_mod(24)
+}
+
 pub fn read_rows(text: [u8]) -> [Row; 3] fails Problem {
   (x, x_end) = read_row(text, 0)
   if not has_at(text, x_end, ',') { fail :bad_syntax(x_end) }
@@ -47,11 +55,16 @@ fn read_row(text: [u8], start: Size) -> (Row, Size) fails Problem {
   spec whole = rest_of_row(text, skip_space(text, start), [0; 4])
 
   claim if succeeds { result.1 <= text.size }
-  claim if whole succeeds { succeeds and result == whole }
+  claim if whole succeeds { succeeds and result == whole } else { fails }
 
   var row = [0; 4], at = skip_space(text, start)
   loop {
-    invariant if whole succeeds { rest_of_row(text, at, row) == whole }
+    invariant if whole succeeds {
+      rest_of_row(text, at, row) == whole
+    } else {
+      rest_of_row(text, at, row) fails
+    }
+
     decreases text.size - at
 
     (row, at) = add_term(text, at, row)

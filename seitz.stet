@@ -13,9 +13,12 @@ import ./cells {
   Cells, are_small, is_reduced, rotation_in, small_inverse, small_product, translation_in,
 }
 import ./matrix { cofactors_fit, entries_fit, exact_dot, is_product, is_unimodular }
+import ./notation { text_meaning }
 import ./problem
 import ./reader
 import ./writer
+
+pub type Sum = notation.Sum
 
 // The number of units of translation in one cell edge.
 pub const denominator = 24
@@ -80,7 +83,15 @@ pub fn reduce(rotation: Matrix, translation: Vector) -> Operation fails Problem 
 // Reads text such as "x-y,-y,z+1/2" or "1/2 + X, 0.25 - Y, 2*x + z", and reduces its translation.
 pub fn parse(text: Str) -> Operation fails Problem {
   claim if reader.read_rows(text) returns rows { succeeds == is_rotation(matrix_of(rows)) }
+  claim if text_meaning(text) is some(sums) and is_rotation(coefficients(sums)) {
+    succeeds
+      and result.rotation() == coefficients(sums)
+      and every i in 0..3 { result.translation()[i] == sums[i].translation.floor_mod(24) }
+  } else {
+    fails
+  }
 
+  proof reader.rows_agree(text)
   rows = reader.read_rows(text)
   reduce(matrix_of(rows), [rows[0][3], rows[1][3], rows[2][3]])
 }
@@ -241,6 +252,11 @@ inline fn pack(m: Matrix, t: Vector) -> Operation {
 }
 
 // The claims above are written in terms of these definitions, which are never compiled.
+
+pub spec fn coefficients(rows: [Sum; 3]) -> Matrix {
+  [x, y, z] = rows
+  [[x.x, x.y, x.z], [y.x, y.y, y.z], [z.x, z.y, z.z]]
+}
 
 // The Seitz product, {A|a}{B|b} = {AB|Ab+a}.
 pub spec fn is_composition(a: Operation, b: Operation, product: Operation) -> Bool {

@@ -160,7 +160,7 @@ spec fn is_within_term(text: [u8], from: Int, to: Int) -> Bool {
   0 <= from <= to <= text.size and every i in from..to { text[i] is not '+' | '-' | ',' }
 }
 
-pub proof fn term_read_is_meant(text: [u8], from: Size, term: Term) {
+proof fn term_read_is_meant(text: [u8], from: Size, term: Term) {
   require from <= text.size, read_term(text, skip_space(text, from)) returns found and found == term
   require ends_term(text, term.end)
   claim is_within_term(text, from, term.end)
@@ -201,7 +201,7 @@ proof fn int_is_located(text: [u8], from: Size, to: Size) {
   trimming_is_located(text, from, to)
 }
 
-pub proof fn term_meant_is_read(text: [u8], from: Size, end: Size) {
+proof fn term_meant_is_read(text: [u8], from: Size, end: Size) {
   require from <= end <= text.size, ends_term(text, end)
   require term_meaning(trimmed(text[from..end])) is not none
   claim read_term(text, skip_space(text, from)) returns term and term.end == end
