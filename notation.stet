@@ -92,3 +92,22 @@ pub spec fn is_digits(text: [u8]) -> Bool {
 pub spec fn trimmed(text: [u8]) -> [u8] { text.trim_chars(spaces) }
 
 spec fn is_int(n: Int) -> Bool { Int.min_value() <= n <= Int.max_value() }
+
+// Whether a fraction or a decimal that isn't a multiple of 1/24 begins here, whatever is around it.
+// This is a check on the definitions above, so it uses none of them.
+pub spec fn is_bad_translation_at(text: [u8], start: Int) -> Bool {
+  digits = ascii_set("0123456789")
+  if start < 0 or start >= text.size or (start > 0 and digits.has(text[start - 1])) { return false }
+
+  end = text.skip(start, digits)
+  if text.get(end) == '.' {
+    places = text[end + 1..text.skip(end + 1, digits)]
+    return 24 * value_of_digits(places, 10) % pow10(places.size) != 0
+  }
+
+  slash = text.skip(end, spaces)
+  if end == start or text.get(slash) != '/' { return false }
+  below = text.skip(slash + 1, spaces)
+  denominator = value_of_digits(text[below..text.skip(below, digits)], 10)
+  denominator == 0 or 24 * value_of_digits(text[start..end], 10) % denominator != 0
+}

@@ -4,6 +4,7 @@
 must be proved
 
 import ./matrix { Matrix, Vector, exact_dot, is_product }
+import ./notation { is_bad_translation_at }
 import ./reader
 import ./seitz { Operation, identity, is_composition, parse }
 
@@ -33,6 +34,14 @@ pub proof fn parsing_undoes_printing(operation: Operation) {
   claim parse(operation.text()) == operation
 
   reader.rows_read_back(operation.text(), operation.rows())
+}
+
+// No translation is rounded or ignored: one bad number anywhere in the text gets it refused.
+pub proof fn bad_translation_is_refused(text: Str, at: Size) {
+  require is_bad_translation_at(text, at)
+  claim parse(text) fails
+
+  reader.rows_are_exact(text, at)
 }
 
 // No hidden state can make a closed set of operations look open.

@@ -6,12 +6,13 @@
 //
 // White space may stand between any two of those pieces, except inside a decimal.
 
-part proofs/numbers, proofs/terms, proofs/rows, proofs/reading_back
+part proofs/numbers, proofs/terms, proofs/rows, proofs/bad_translations, proofs/reading_back
 
 import ./matrix
 import ./notation {
-  Sum, axis_of, row_meaning, text_meaning, with_term, with_terms, in_24ths, is_digits,
-  decimal_meaning, fraction_meaning, multiple_meaning, int_meaning, term_meaning, trimmed,
+  Sum, axis_of, is_bad_translation_at, row_meaning, text_meaning, with_term, with_terms, in_24ths,
+  is_digits, decimal_meaning, fraction_meaning, multiple_meaning, int_meaning, term_meaning,
+  trimmed,
 }
 import ./problem { Problem }
 import ./writer {
