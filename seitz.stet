@@ -12,7 +12,9 @@ must terminate
 import ./cells {
   Cells, are_small, is_reduced, rotation_in, small_inverse, small_product, translation_in,
 }
-import ./matrix { cofactors_fit, entries_fit, exact_dot, is_product, is_unimodular }
+import ./matrix {
+  cofactors_fit, entries_fit, exact_determinant, exact_dot, is_product, is_unimodular,
+}
 import ./notation { text_meaning }
 import ./problem
 import ./reader
@@ -60,7 +62,7 @@ pub fn identity() -> Operation {
 pub fn reduce(rotation: Matrix, translation: Vector) -> Operation fails Problem {
   claim succeeds == is_rotation(rotation)
   claim if entries_fit(rotation) and not is_unimodular(rotation) {
-    fails :bad_determinant(_)
+    fails :bad_determinant(found) and found == exact_determinant(rotation)
   } else if fails {
     fails :too_large
   }
@@ -89,6 +91,15 @@ pub fn parse(text: Str) -> Operation fails Problem {
       and every i in 0..3 { result.translation()[i] == sums[i].translation.floor_mod(24) }
   } else {
     fails
+  }
+
+  // The matrix is blamed only if nothing else is wrong, and then just as `reduce` blames it.
+  claim if fails problem {
+    if text_meaning(text) is some(sums) {
+      reduce(coefficients(sums), [0, 0, 0]) fails reason and reason == problem
+    } else {
+      problem is :bad_syntax(_) | :bad_translation(_) | :number_too_large(_)
+    }
   }
 
   proof reader.rows_agree(text)
