@@ -72,6 +72,13 @@ test "a bad matrix is refused" {
   expect parse("x+32768y,y,z") fails :too_large
 }
 
+test "the published constants are the ones that parsing uses" {
+  expect seitz.denominator == 24 and seitz.max_entry == 32_767
+  expect parse("x+1/{seitz.denominator},y,z").translation() == [1, 0, 0]
+  expect parse("x+{seitz.max_entry}y,y,z") succeeds
+  expect parse("x+{seitz.max_entry + 1}y,y,z") fails :too_large
+}
+
 test "a number never wraps" {
   expect parse("18446744073709551617x,y,z") fails :number_too_large(0)
   expect parse("9223372036854775807x+9223372036854775807x+3x,y,z") fails :number_too_large(21)
@@ -86,6 +93,16 @@ test "a number that's too large is refused, and isn't read as some other number"
   expect parse("x+{n}/{n},y,z") fails :number_too_large(2)
   expect parse("x+{n}y,y,z") fails :number_too_large(2)
   expect parse("x-{n}*y,y,z") fails :number_too_large(2)
+}
+
+test "long text is read exactly, to its end" {
+  n = 100_000
+  expect parse("x{"+23/24+y-y".repeat(n)},y,z").text() == "x+1/3,y,z"
+  expect parse("x{"+y".repeat(32_767)},y,z").text() == "x+32767y,y,z"
+  expect parse("x+{"9".repeat(n)}.5{"0".repeat(n)},y,z").text() == "x+1/2,y,z"
+  expect parse("{"0".repeat(n)}1{" ".repeat(n)}x,y,z") == identity()
+  expect parse("x+0.5{"0".repeat(n)}1,y,z") fails :bad_translation(2)
+  expect parse("x{"+1/2".repeat(n)}+1/5,y,z") fails :bad_translation(at) and at == 4 * n + 2
 }
 
 test "bad syntax is refused where it goes wrong" {
