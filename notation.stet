@@ -94,7 +94,7 @@ pub spec fn trimmed(text: [u8]) -> [u8] { text.trim_chars(spaces) }
 spec fn is_int(n: Int) -> Bool { Int.min_value() <= n <= Int.max_value() }
 
 // Whether a fraction or a decimal that isn't a multiple of 1/24 begins here, whatever is around it.
-// This is a check on the definitions above, so it uses none of them.
+// This is a check on the definitions above, so it calls none of them.
 pub spec fn is_bad_translation_at(text: [u8], start: Int) -> Bool {
   digits = ascii_set("0123456789")
   if start < 0 or start >= text.size or (start > 0 and digits.has(text[start - 1])) { return false }

@@ -5,14 +5,15 @@
 //     term      = [digits ["*"]] axis | digits ["/" digits] | [digits] "." [digits]
 //
 // White space may stand between any two of those pieces, except inside a decimal.
+// notation.stet says what such text means, and the parts in proofs/ show that this agrees.
 
 part proofs/numbers, proofs/terms, proofs/rows, proofs/bad_translations, proofs/reading_back
 
 import ./matrix
 import ./notation {
-  Sum, axis_of, is_bad_translation_at, row_meaning, text_meaning, with_term, with_terms, in_24ths,
-  is_digits, decimal_meaning, fraction_meaning, multiple_meaning, int_meaning, term_meaning,
-  trimmed,
+  Sum, axis_of, decimal_meaning, fraction_meaning, in_24ths, int_meaning, is_bad_translation_at,
+  is_digits, multiple_meaning, row_meaning, term_meaning, text_meaning, trimmed, with_term,
+  with_terms,
 }
 import ./problem { Problem }
 import ./writer {

@@ -46,8 +46,10 @@ pub proof fn rows_are_exact(text: [u8], bad: Size) {
   require is_bad_translation_at(text, bad)
   claim read_rows(text) fails
 
+  // Each row in turn would have to end before the bad number, but the last ends with the text.
   row_is_exact(text, 0, bad)
   if read_row(text, 0) returns x and has_at(text, x.1, ',') {
+    // A comma isn't the start of a number, so the bad one is still ahead.
     row_is_exact(text, x.1 + 1, bad)
     if read_row(text, x.1 + 1) returns y and has_at(text, y.1, ',') {
       row_is_exact(text, y.1 + 1, bad)

@@ -43,17 +43,13 @@ proof fn three_places_suffice(places: [u8]) {
     }
 
   n = places.size
+
+  // If 10,000 divides 24 times a number, then 2 and 5 both divide that number. So its last place is
+  // 0, and can be dropped.
   if n > 3 {
     three_places_suffice(places[..n - 1])
     pow10_of_sum(3, n - 4)
-    last_place_is_zero(value_of_digits(places[..n - 1], 10), places[n - 1] - '0', pow10(n - 4))
   }
-}
-
-proof fn last_place_is_zero(rest: Int, digit: Int, scale: Int) {
-  require rest >= 0, 0 <= digit <= 9, scale > 0
-  claim in_24ths(10 * rest + digit, 10_000 * scale)
-    == if digit == 0 { in_24ths(rest, 1000 * scale) } else { none }
 }
 
 // Reading a decimal succeeds just when it has a meaning, and gives that.

@@ -45,8 +45,6 @@ proof fn terms_agree(text: [u8], at: Size, stop: Size, row: Row, sum: Sum) {
   from = at + Int(has_sign_at(text, at))
   end = at + terms.skip_out(from - at, notation.signs)
   signed_term_agrees(text, at, from, end, row, sum)
-  prove terms[from - at..end - at] == text[from..end]
-  prove terms[end - at..] == text[end..stop]
   sign = if has_at(text, at, '-') { -1 } else { 1 }
   if end < stop
       and term_meaning(trimmed(text[from..end])) is some(term)
@@ -65,8 +63,6 @@ proof fn row_agrees(text: [u8], start: Size, stop: Size) {
   }
 
   at = skip_space(text, start)
-  prove text[start..stop].skip(0, notation.spaces) == at - start
-  prove text[start..stop].trim_start_chars(notation.spaces) == text[at..stop]
   terms_agree(text, at, stop, [0; 4], Sum {})
 }
 

@@ -1,5 +1,6 @@
 // The proof that the reader gives each term the meaning that notation.stet does. There's a lemma
-// for each form of term. The last two show that the reader and the notation know no other form.
+// for each form of term, and then `term_read_is_meant` and `term_meant_is_read` show that neither
+// the reader nor the notation knows any other form.
 part of reader
 
 spec fn is_run(text: [u8], from: Int, to: Int, set: AsciiSet) -> Bool {
@@ -25,9 +26,6 @@ spec fn trims_to(text: [u8], from: Int, to: Int, first: Int, last: Int) -> Bool 
 proof fn trimming_leaves(text: [u8], from: Int, to: Int, first: Int, last: Int) {
   require trims_to(text, from, to, first, last)
   claim trimmed(text[from..to]) == text[first..last]
-
-  prove text[from..to].skip_back(notation.spaces) == last - from
-  prove text[from..to][..last - from].skip(0, notation.spaces) == first - from
 }
 
 proof fn trimming_is_located(text: [u8], from: Int, to: Int) {
@@ -40,8 +38,6 @@ proof fn trimming_is_located(text: [u8], from: Int, to: Int) {
   } else {
     trimmed(text[from..to]).size == 0
   }
-
-  if first < to { trimming_leaves(text, from, to, first, last) }
 }
 
 // Reading from `start` succeeds just if the term that ends at `last` has a meaning, and gives that.
@@ -99,10 +95,6 @@ proof fn decimal_is_read(text: [u8], start: Size, point: Size, last: Size) {
   claim term_agrees(text, start, last)
 
   prove text[start..last].find('/') is none
-  prove text[start..last].find_or_end('.') == point - start
-  prove term_meaning(text[start..last])
-    == decimal_meaning(text[start..point], text[point + 1..last])
-  prove text.skip(start, digits) == point
 
   decimal_agrees(text, start, point, last)
 }
@@ -119,12 +111,9 @@ proof fn multiple_is_read(text: [u8], start: Size, digits_end: Size, star: Size,
   prove text[start..letter + 1].find('/') is none
   prove text[start..letter + 1].find('.') is none
 
-  axis = axis_of(text[letter]) else 0
-  prove term_meaning(text[start..letter + 1]) == multiple_meaning(text[start..letter], axis)
   factor = trimmed(text[start..letter])
   if star == letter {
     trimming_leaves(text, start, letter, start, digits_end)
-    trimming_leaves(text, start, digits_end, start, digits_end)
     prove factor.strip_suffix("*") is none
   } else {
     trimming_leaves(text, start, letter, start, star + 1)
@@ -136,7 +125,6 @@ proof fn multiple_is_read(text: [u8], start: Size, digits_end: Size, star: Size,
   prove int_meaning(factor.strip_suffix("*") else factor)
     == text[start..digits_end].parse_digits(10)
   prove text.skip(start, digits) == digits_end
-  prove skip_space(text, digits_end) == star
 }
 
 proof fn axis_is_read(text: [u8], start: Size) {
@@ -148,11 +136,6 @@ proof fn whole_number_is_read(text: [u8], start: Size, last: Size, next: Size) {
   require start < last, is_run(text, start, last, digits), next == skip_space(text, last)
   require ends_term(text, next)
   claim term_agrees(text, start, last)
-
-  prove text[start..last].find('/') is none
-  prove text[start..last].find('.') is none
-  prove term_meaning(text[start..last]) == decimal_meaning(text[start..last], [])
-  prove text.skip(start, digits) == last
 }
 
 // No sign or comma is in text[from..to].
@@ -171,7 +154,6 @@ proof fn term_read_is_meant(text: [u8], from: Size, term: Term) {
   next = skip_space(text, digits_end)
   if axis_at(text, start) is not none {
     axis_is_read(text, start)
-    trimming_leaves(text, from, term.end, start, start + 1)
   } else if has_at(text, digits_end, '.') {
     last = text.skip(digits_end + 1, digits)
     decimal_is_read(text, start, digits_end, last)
@@ -184,7 +166,6 @@ proof fn term_read_is_meant(text: [u8], from: Size, term: Term) {
   } else if has_at(text, next, '*') or axis_at(text, next) is not none {
     letter = if has_at(text, next, '*') { skip_space(text, next + 1) } else { next }
     multiple_is_read(text, start, digits_end, next, letter)
-    trimming_leaves(text, from, term.end, start, letter + 1)
   } else {
     whole_number_is_read(text, start, digits_end, next)
     trimming_leaves(text, from, term.end, start, digits_end)
@@ -197,8 +178,6 @@ proof fn int_is_located(text: [u8], from: Size, to: Size) {
   spec first = text.skip(from, white_space)
   spec last = trimmed_end(text, from, to)
   claim trims_to(text, from, to, first, last), is_run(text, first, last, digits)
-
-  trimming_is_located(text, from, to)
 }
 
 proof fn term_meant_is_read(text: [u8], from: Size, end: Size) {
@@ -213,7 +192,6 @@ proof fn term_meant_is_read(text: [u8], from: Size, end: Size) {
   piece = text[start..last]
   if piece.find('/') is some(k) {
     slash = start + k
-    prove term_meaning(piece) == fraction_meaning(text[start..slash], text[slash + 1..last])
     int_is_located(text, start, slash)
     int_is_located(text, slash + 1, last)
     fraction_is_read(
@@ -225,19 +203,16 @@ proof fn term_meant_is_read(text: [u8], from: Size, end: Size) {
       last,
     )
   } else if piece.find('.') is some(k) {
-    prove term_meaning(piece) == decimal_meaning(text[start..start + k], text[start + k + 1..last])
     decimal_is_read(text, start, start + k, last)
   } else if axis_of(text[last - 1]) is some(axis) {
     letter = last - 1
     prove term_meaning(piece) == multiple_meaning(text[start..letter], axis)
     trimming_is_located(text, start, letter)
     factor_end = trimmed_end(text, start, letter)
-    factor = trimmed(text[start..letter])
     if letter == start {
+      // The axis stands alone.
       axis_is_read(text, start)
     } else if text[factor_end - 1] == '*' {
-      prove factor.strip_suffix("*") == some(text[start..factor_end - 1])
-      int_is_located(text, start, factor_end - 1)
       multiple_is_read(
         text,
         start,
@@ -246,12 +221,12 @@ proof fn term_meant_is_read(text: [u8], from: Size, end: Size) {
         letter,
       )
     } else {
-      prove factor.strip_suffix("*") is none
-      int_is_located(text, start, factor_end)
       multiple_is_read(text, start, factor_end, letter, letter)
     }
   } else {
     prove term_meaning(piece) == decimal_meaning(piece, [])
+
+    // A whole number is the only form that's left.
     whole_number_is_read(text, start, last, end)
   }
 }
