@@ -52,23 +52,29 @@ Text has three rows with commas between them. A row is a sum of terms in any ord
 |-|-|
 | `:bad_syntax(at)` | The text goes wrong at that byte, counting from 0. |
 | `:bad_translation(at)` | That number isn't exactly a multiple of 1/24. Write `1/3`, since `0.3333` isn't one. |
-| `:number_too_large(at)` | A coefficient, a numerator or a denominator doesn't fit in an Int. |
+| `:number_too_large(at)` | A coefficient, a sum of coefficients, a numerator or a denominator doesn't fit in an Int. |
 | `:bad_determinant(n)` | The matrix's determinant isn't 1 or -1. |
 | `:too_large` | The matrix or its inverse has an entry beyond ±32,767. This is the only way that `compose` fails. |
 
 ## What's proved
 - Every operation has a determinant of 1 or -1, and each component of its translation is in [0, 24).
-- `reduce` accepts exactly the matrices that have such a determinant and are within the limit. It keeps the matrix, and drops only whole lattice translations, as does `translated`.
-- `compose` gives the exact Seitz product whenever that's within the limit, and otherwise fails. The product moves a point as the two operations do in turn, up to a lattice translation.
+- `reduce` accepts exactly the matrices that have such a determinant and are within the limit. It keeps the matrix, and drops only whole lattice translations, as does `translated`. If it refuses a determinant, it reports the true one.
+- `parse` accepts exactly the text that's written as above, whose numbers fit and whose translations are multiples of 1/24, and whose matrix `reduce` would accept. It gives that matrix and that translation, less whole lattice translations. notation.stet defines what text means, in exact numbers and without the reader's code.
+- Text is refused if it has a fraction or a decimal anywhere in it that isn't a multiple of 1/24. This is proved apart from that definition, as a check on it.
+- `parse` blames the matrix only if nothing else is wrong with the text, and then gives the same problem as `reduce`.
+- `compose` gives the exact Seitz product whenever that's within the limit, and otherwise fails. The product moves a point whose coordinates are in twenty-fourths as the two operations do in turn, up to a lattice translation.
 - Composing any operation with its inverse, in either order, succeeds and gives the identity with zero translation.
 - Parsing any operation's printed text succeeds, and gives the same operation.
 - Two operations are `==` exactly when their matrices and translations are.
-- `compose`, `inverse`, `reduce`, `translated` and `apply` never allocate or free memory. That isn't checked for JavaScript builds.
+- `compose`, `inverse`, `reduce`, `translated` and `apply` never allocate or free memory. The compiler checks that in this package's own native build. To have it checked in your program, put `claim never allocates` and `claim never frees` on the function that calls them. It isn't checked for JavaScript builds.
 - No call panics or runs forever, unless printing runs out of memory.
 
+The laws that involve several calls are in proved.stet. Both it and seitz.stet say `must be proved`, so no claim of the package can be left to tests. The proofs assume the claims of Stet's standard library. None of these rules rests on a check at run time.
+
 ## What's only tested
-- Reading text in any form but the printed one, and where and why text is refused. Deciding whether a fraction is a multiple of 1/24 is proved, and so is judging a matrix, but finding their numbers in such text is only tested.
+- Which of `:bad_syntax`, `:bad_translation` and `:number_too_large` is reported, at which byte, and the wording of each problem.
+- That the limit on a matrix's entries is 32,767. The proofs take it from the same constant as the code.
 - That the printed form is the conventional one.
 - The results of `apply`, which are floats and so are rounded.
 
-The tests also compare the arithmetic with a plain model, and generate five known space groups.
+The tests compare the arithmetic with a plain model, and generate five known space groups. They also compare `parse` with a plain model of reading, in what it accepts and in where and why it refuses. That's done on every short run of pieces of the notation, on numbers at the limits, and on damaged text.
