@@ -25,6 +25,13 @@ pub inline fn rotation_in(c: Cells) -> Matrix {
 
 pub inline fn translation_in(c: Cells) -> Vector { [c[3], c[7], c[11]] }
 
+// This stands for rotation_in in a `proved require`. If one of those calls ordinary code, an
+// importer can only assume that the call returns, and then can't prove that `inverse` and `text`
+// never panic.
+spec fn matrix_in(c: Cells) -> Matrix {
+  [[c[0], c[1], c[2]], [c[4], c[5], c[6]], [c[8], c[9], c[10]]]
+}
+
 // The last row is never needed, and is kept at 0 so that `==` works.
 pub spec fn is_reduced(c: Cells) -> Bool {
   (every i in 0..3 { 0 <= c[4 * i + 3] < 24 }) and every k in 12..16 { c[k] == 0 }
@@ -76,7 +83,7 @@ pub proof fn small_product_fits(a: Cells, b: Cells, m: Matrix) {
 }
 
 pub inline fn small_inverse(a: Cells) -> Cells {
-  proved require is_small(a), is_reduced(a), is_unimodular(rotation_in(a))
+  proved require is_small(a), is_reduced(a), is_unimodular(matrix_in(a))
   claim is_reduced(result)
   claim every i in 0..3 {
     every j in 0..3 {
@@ -109,12 +116,12 @@ inline fn adjugate_of(a: Cells) -> Cells {
 spec fn is_adjugate(n: Cells, a: Cells) -> Bool {
   every k in 0..16 {
     -72 <= n[k] <= 72
-      and n[k] == if k % 4 == 3 or k >= 12 { 0 } else { cofactor(rotation_in(a), k % 4, k / 4) }
+      and n[k] == if k % 4 == 3 or k >= 12 { 0 } else { cofactor(matrix_in(a), k % 4, k / 4) }
   }
 }
 
 inline fn divided_by_determinant(adjugate: Cells, a: Cells) -> Cells {
-  proved require is_small(a), is_reduced(a), is_adjugate(adjugate, a), is_unimodular(rotation_in(a))
+  proved require is_small(a), is_reduced(a), is_adjugate(adjugate, a), is_unimodular(matrix_in(a))
   claim every k in 0..16 {
     result[k]
       == if exact_determinant(rotation_in(a)) == 1 { Int(adjugate[k]) } else { -Int(adjugate[k]) }

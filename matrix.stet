@@ -11,6 +11,8 @@ pub type Matrix = [Vector; 3]
 
 pub spec fn is_entry(n: Int) -> Bool { -max_entry <= n <= max_entry }
 
+spec fn are_entries(v: Vector) -> Bool { is_entry(v[0]) and is_entry(v[1]) and is_entry(v[2]) }
+
 // The determinant as a textbook gives it, by the rule of Sarrus.
 pub spec fn exact_determinant(m: Matrix) -> Int {
   m[0][0] * m[1][1] * m[2][2]
@@ -77,7 +79,7 @@ pub inline fn determinant(m: Matrix) -> Int {
 }
 
 inline fn cross(a: Vector, b: Vector) -> Vector {
-  proved require row_fits(a), row_fits(b)
+  proved require are_entries(a), are_entries(b)
 
   [a[1] * b[2] - a[2] * b[1], a[2] * b[0] - a[0] * b[2], a[0] * b[1] - a[1] * b[0]]
 }
@@ -105,13 +107,13 @@ pub inline fn product(a: Matrix, b: Matrix) -> Matrix {
 }
 
 pub inline fn times(m: Matrix, v: Vector) -> Vector {
-  proved require entries_fit(m), row_fits(v)
+  proved require entries_fit(m), are_entries(v)
 
   [dot(m[0], v), dot(m[1], v), dot(m[2], v)]
 }
 
 inline fn dot(a: Vector, b: Vector) -> Int {
-  proved require row_fits(a), row_fits(b)
+  proved require are_entries(a), are_entries(b)
 
   a[0] * b[0] + a[1] * b[1] + a[2] * b[2]
 }
@@ -147,7 +149,7 @@ pub inline fn inverse(m: Matrix) -> Matrix {
 }
 
 inline fn scaled(v: Vector, sign: Int) -> Vector {
-  proved require row_fits(v), -1 <= sign <= 1
+  proved require are_entries(v), -1 <= sign <= 1
 
   [v[0] * sign, v[1] * sign, v[2] * sign]
 }
