@@ -133,7 +133,12 @@ inline fn divided_by_determinant(adjugate: Cells, a: Cells) -> Cells {
   prove every i in 0..3 {
     terms[4 * i] + terms[4 * i + 1] + terms[4 * i + 2] == exact_determinant(rotation_in(a))
   } by {
-    cases i
+    // These two steps name the textbook identity, which the prover would take a minute to find.
+    prove every j in 0..3 {
+      terms[4 * i + j] == cofactor(rotation_in(a), j, i) * rotation_in(a)[j][i]
+    }
+
+    matrix.laplace_expansion(rotation_in(a), i, i)
   }
 
   for k in 0..16 {

@@ -174,7 +174,7 @@ proof fn adjugate_inverts(m: Matrix, n: Matrix, sign: Int) {
 
 // A row times the cofactors of a row is the determinant if they're the same row, and otherwise 0.
 // So it is with columns.
-proof fn laplace_expansion(m: Matrix, i: Int, j: Int) {
+pub proof fn laplace_expansion(m: Matrix, i: Int, j: Int) {
   require 0 <= i < 3, 0 <= j < 3
 
   spec expected = if i == j { exact_determinant(m) } else { 0 }
