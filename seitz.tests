@@ -107,6 +107,24 @@ test "applying agrees with the model" (recipe: Recipe, x: i8, y: i8, z: i8) {
   for i in 0..3 { expect (24.0 * moved[i] - F64(expected[i])).abs() < 1e-6 }
 }
 
+// Real atoms aren't at twenty-fourths, and may be far outside the cell or very near its origin.
+// These coordinates are whole numbers times a power of two, so that the model can turn them
+// exactly.
+test "applying is only off by rounding, at any scale" (recipe: Recipe, point: [i32; 3]) {
+  operation = made_from(recipe)
+  plain = recipe.model()
+  turned = Model { ..plain, translation: [0; 3] }.moved([point[0], point[1], point[2]])
+  for exponent in -80..=20 {
+    step = 2.0.powi(exponent)
+    moved = operation.apply([F64(point[0]) * step, F64(point[1]) * step, F64(point[2]) * step])
+    for i in 0..3 {
+      exact = F64(turned[i]) * step
+      shift = F64(plain.translation[i].floor_mod(24)) / 24.0
+      expect (moved[i] - (exact + shift)).abs() <= 2.0 * F64.epsilon() * (exact.abs() + shift)
+    }
+  }
+}
+
 test "every matrix of -1, 0 and 1 is judged, inverted and composed as the model says" {
   other = Model { rotation: [[1, -1, 0], [1, 0, 0], [-1, 1, -1]], translation: [23, 7, 12] }
   var accepted = 0
