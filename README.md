@@ -67,14 +67,14 @@ Text has three rows with commas between them. A row is a sum of terms in any ord
 - Parsing any operation's printed text succeeds, and gives the same operation.
 - Two operations are `==` exactly when their matrices and translations are.
 - `compose`, `inverse`, `reduce`, `translated` and `apply` never allocate or free memory. The compiler checks that in this package's own native build. To have it checked in your program, put `claim never allocates` and `claim never frees` on the function that calls them. It isn't checked for JavaScript builds.
-- No call panics or runs forever, unless printing runs out of memory.
+- No call panics or runs forever, unless printing runs out of memory. So a program that says `must not panic` and `must terminate` can make any of them.
 
-The laws that involve several calls are in proved.stet. Both it and seitz.stet say `must be proved`, so no claim of the package can be left to tests. The proofs assume the claims of Stet's standard library. None of these rules rests on a check at run time.
+The laws that involve several calls are in proved.stet, which your own proofs can't import. Both it and seitz.stet say `must be proved`, so no claim of the package can be left to tests. The proofs assume the claims of Stet's standard library. None of these rules rests on a check at run time.
 
 ## What's only tested
 - Which of `:bad_syntax`, `:bad_translation` and `:number_too_large` is reported, at which byte, and the wording of each problem.
 - That the limit on a matrix's entries is 32,767. The proofs take it from the same constant as the code.
 - That the printed form is the conventional one.
-- The results of `apply`, which are floats and so are rounded.
+- That the results of `apply`, which are floats, are only off by rounding.
 
-The tests compare the arithmetic with a plain model, and generate five known space groups. They also compare `parse` with a plain model of reading, in what it accepts and in where and why it refuses. That's done on every short run of pieces of the notation, on numbers at the limits, and on damaged text.
+The tests compare the arithmetic with a plain model, and generate five known space groups. They also compare `parse` with a plain model of reading, in what it accepts and in where and why it refuses. That's done on every short run of pieces of the notation, on numbers at the limits, and on damaged text. test/importer.sh adds the package to a program that makes every call, and releases it.
