@@ -116,10 +116,8 @@ proof fn multiple_is_read(text: [u8], start: Size, digits_end: Size, star: Size,
     trimming_leaves(text, start, letter, start, digits_end)
     prove factor.strip_suffix("*") is none
   } else {
-    trimming_leaves(text, start, letter, start, star + 1)
     trimming_leaves(text, start, star, start, digits_end)
     prove factor.strip_suffix("*") == some(text[start..star])
-    prove skip_space(text, star + 1) == letter
   }
 
   prove int_meaning(factor.strip_suffix("*") else factor)
@@ -192,7 +190,6 @@ proof fn term_meant_is_read(text: [u8], from: Size, end: Size) {
   piece = text[start..last]
   if piece.find('/') is some(k) {
     slash = start + k
-    int_is_located(text, start, slash)
     int_is_located(text, slash + 1, last)
     fraction_is_read(
       text,
