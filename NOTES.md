@@ -1,12 +1,7 @@
 # Notes
 
 ## Open questions
-- **How large may a matrix's entries be?** SPEC.md gives no limit. But the powers of a matrix such as that of `2x+y,x+y,z` grow without end, and a record that never allocates can't hold them all. For now a matrix is refused if it or its inverse has an entry beyond ±32,767. So every operation has an inverse, but composing can fail.
-- **What is there to reduce, if every operation is already reduced?** For now no operation can hold an unreduced translation. `reduce` takes a rotation and a translation of any size, and gives the operation.
-- **Should a rounded decimal such as `0.3333` be read as 1/3?** Some files have those. For now it's refused, since it isn't a multiple of 1/24.
 - **Should a space be allowed between a coefficient and its letter?** For now `2 x` is `2x`. So if a caller leaves the serial number on a line of a CIF file, `3 x-y,x,z+1/6` is read as `3x-y,x,z+1/6`, which has a determinant of 1 and is accepted. Requiring `3x` or `3 * x` would refuse that line, but `2 x` too.
-- **Is it each number that has to be a multiple of 1/24, or a row's sum?** For now it's each number, so `x+1/48+1/48` is refused, although its translation is 1/24.
-- **Should more spellings be read?** `'x,y,z'` in its quotes, `x+-1/2`, `1.0x`, and a minus sign or a space from outside ASCII each have only one meaning. For now they're bad syntax.
 
 ## Rules that must always hold
 1. Every component of a translation is in [0, 24), whether it was parsed, composed, inverted or reduced.
@@ -17,10 +12,15 @@
 6. An answer is exact, or it's refused: no entry or translation wraps or is rounded, and no input causes a crash.
 
 ## Other rules
+- A matrix and its inverse are limited to entries within ±32,767. So every operation has an inverse, but composing can fail.
+- Every operation is always reduced. `reduce` takes a matrix and a translation of any size, and gives the operation.
+- A rounded decimal such as `0.3333` is refused as a bad translation.
+- Each number has to be a multiple of 1/24, and not only a row's sum, so `x+1/48+1/48` is refused.
 - Terms that repeat are added up, so `x+x` is `2x` and `x+1/2+1/4` is `x+3/4`.
 - A row's coefficients are added from left to right, and each sum on the way has to fit in an Int. A whole number or a decimal may have any number of digits.
 - A denominator of 0 is refused as a bad translation.
-- A coefficient is written as a whole number before its letter. `x/2`, `1.0x` and `x*2` are bad syntax, as are two signs in a row and quotes around the text.
+- A coefficient is written as a whole number before its letter. `x/2`, `1.0x` and `x*2` are bad syntax.
+- Quotes, two signs in a row, and signs or spaces from outside ASCII are bad syntax.
 - Spaces, tabs and line ends may stand anywhere but inside a run of digits or a decimal.
 - If text has several faults, the first one in its syntax or numbers is reported before any in its matrix. A term's form is judged before its numbers, and their size before their value. A matrix with an entry over the limit is too large, whatever its determinant.
 - `apply` doesn't check its point. One coordinate that's NaN or infinite spoils all three of the result's.

@@ -61,8 +61,13 @@ test "a decimal is accepted exactly when it's a multiple of 1/24" {
     }
   }
 
+  expect parse("x+0.3333,y,z") fails :bad_translation(2)
   expect parse("x+0.33333333333333333333,y,z") fails :bad_translation(2)
   expect parse("x+0.50000000000000000001,y,z") fails :bad_translation(2)
+}
+
+test "each number has to be a multiple of 1/24, and not only a row's sum" {
+  expect parse("x+1/48+1/48,y,z") fails :bad_translation(2)
 }
 
 test "a bad matrix is refused" {
@@ -116,12 +121,14 @@ test "bad syntax is refused where it goes wrong" {
     ("a,b,c", 0),
     ("x+,y,z", 2),
     ("--x,y,z", 1),
+    ("x+-1/2,y,z", 2),
     ("xy,y,z", 1),
     ("x 1/2,y,z", 2),
     ("x2,y,z", 1),
     ("x/2,y,z", 1),
     ("1/2x,y,z", 3),
     ("0.5x,y,z", 3),
+    ("1.0x,y,z", 3),
     ("2*,y,z", 2),
     ("*x,y,z", 0),
     ("x+1/,y,z", 4),
@@ -133,6 +140,8 @@ test "bad syntax is refused where it goes wrong" {
     ("x+0 .5,y,z", 4),
     ("x+1e0,y,z", 3),
     ("x+½,y,z", 2),
+    ("x,\u{2212}y,z", 2),
+    ("x,\u{a0}y,z", 2),
     ("'x,y,z'", 0),
   )
 
