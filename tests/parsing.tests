@@ -38,6 +38,46 @@ test "white space may follow every kind of term" {
   expect parse("-x+{term}{space},y,z").text() == text
 }
 
+test "a letter that only white space parts from a number is bad syntax" {
+  (text, at) = each(
+    ("3 x-y,x,z+1/6", 2),
+    ("1 x,y,z", 2),
+    ("12\tx-y,x,-z", 3),
+    ("12\nx-y,x,-z", 3),
+    ("12\rx-y,x,-z", 3),
+    ("x+2 Y,y,z", 4),
+    ("x,y,2  x+z", 7),
+    ("7 y,x,-z", 2),
+  )
+
+  expect parse(text) fails :bad_syntax(found) and found == at
+}
+
+test "a coefficient touches its letter, or has a star between them" {
+  text = each(
+    "3x-y,x,z+1/6",
+    "3*x-y,x,z+1/6",
+    "3 *x-y,x,z+1/6",
+    "3* x-y,x,z+1/6",
+    "3 * x - y, x, z + 1 / 6",
+  )
+
+  expect parse(text).text() == "3x-y,x,z+1/6"
+}
+
+test "white space may stand around a sign, and a number before one is a translation" {
+  expect parse("2 -x,-y,z").text() == "-x,-y,z"
+  expect parse("- x, 1/2 + y, - z").text() == "-x,y+1/2,-z"
+}
+
+test "the first fault is reported, and a term's form is judged before its numbers" {
+  expect parse("x+1/5,2 y,z") fails :bad_translation(2)
+  expect parse("2 x,y+1/5,z") fails :bad_syntax(2)
+  expect parse("1/5 x,y,z") fails :bad_translation(0)
+  expect parse("99999999999999999999 x,y,z") fails :bad_syntax(21)
+  expect parse("9223372036854775807x+1 x,y,z") fails :bad_syntax(23)
+}
+
 test "a fraction is accepted exactly when it's a multiple of 1/24" {
   for denominator in 0..=100 {
     for numerator in 0..=100 {
