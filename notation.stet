@@ -62,11 +62,16 @@ pub spec fn decimal_meaning(whole: [u8], places: [u8]) -> Sum? {
   Sum { translation: 24 * value_of_digits(whole, 10) + part }
 }
 
-// What stands before an axis is nothing, a number, or a number and a star.
 pub spec fn multiple_meaning(before: [u8], axis: Int) -> Sum? {
-  factor = trimmed(before)
-  n = if factor.size == 0 { 1 } else { try int_meaning(factor.strip_suffix("*") else factor) }
+  n = try coefficient_meaning(before)
   if axis == 0 { Sum { x: n } } else if axis == 1 { Sum { y: n } } else { Sum { z: n } }
+}
+
+// What stands before an axis is nothing, a number and a star, or digits with no white space.
+pub spec fn coefficient_meaning(before: [u8]) -> Int? {
+  if before.size == 0 { return 1 }
+  if trimmed(before).strip_suffix("*") is some(number) { return int_meaning(number) }
+  before.parse_digits(10)
 }
 
 // This is none unless the fraction is a multiple of 1/24.
@@ -110,4 +115,13 @@ pub spec fn is_bad_translation_at(text: [u8], start: Int) -> Bool {
   below = text.skip(slash + 1, spaces)
   denominator = value_of_digits(text[below..text.skip(below, digits)], 10)
   denominator == 0 or 24 * value_of_digits(text[start..end], 10) % denominator != 0
+}
+
+// Whether a number ends with this byte, and only white space parts it from a letter. This too is a
+// check on the definitions above, and calls none of them.
+pub spec fn is_parted_from_letter_at(text: [u8], last: Int) -> Bool {
+  if last < 0 or last >= text.size or text[last] is not '0'..='9' | '.' { return false }
+
+  next = text.skip(last + 1, spaces)
+  last + 1 < next < text.size and text[next] is 'a'..='z' | 'A'..='Z'
 }

@@ -4,7 +4,7 @@
 must be proved
 
 import ./matrix { Matrix, Vector, exact_dot, is_product }
-import ./notation { is_bad_translation_at }
+import ./notation { is_bad_translation_at, is_parted_from_letter_at }
 import ./reader
 import ./seitz { Operation, identity, is_composition, parse }
 
@@ -41,7 +41,16 @@ pub proof fn bad_translation_is_refused(text: Str, at: Size) {
   require is_bad_translation_at(text, at)
   claim parse(text) fails
 
-  reader.rows_are_exact(text, at)
+  reader.rows_refuse(text, at)
+}
+
+// A serial number never becomes a coefficient: text is refused if, anywhere in it, only white space
+// parts a number from a letter.
+pub proof fn number_parted_from_letter_is_refused(text: Str, at: Size) {
+  require is_parted_from_letter_at(text, at)
+  claim parse(text) fails
+
+  reader.rows_refuse(text, at)
 }
 
 // No hidden state can make a closed set of operations look open.

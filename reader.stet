@@ -7,13 +7,13 @@
 // White space may stand between any two of those pieces, except inside a decimal.
 // notation.stet says what such text means, and the parts in proofs/ show that this agrees.
 
-part proofs/numbers, proofs/terms, proofs/rows, proofs/bad_translations, proofs/reading_back
+part proofs/numbers, proofs/terms, proofs/rows, proofs/bad_numbers, proofs/reading_back
 
 import ./matrix
 import ./notation {
   Sum, axis_of, decimal_meaning, fraction_meaning, in_24ths, int_meaning, is_bad_translation_at,
-  is_digits, multiple_meaning, row_meaning, term_meaning, text_meaning, trimmed, with_term,
-  with_terms,
+  is_digits, is_parted_from_letter_at, multiple_meaning, row_meaning, term_meaning, text_meaning,
+  trimmed, with_term, with_terms,
 }
 import ./problem { Problem }
 import ./writer {

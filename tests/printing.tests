@@ -30,6 +30,17 @@ test "printing and then parsing gives the same operation" (recipe: Recipe) {
   expect parse(operation.text()) == operation
 }
 
+test "a serial number never turns a line into another operation" (recipe: Recipe, serial: u8) {
+  operation = reduce(recipe.model().rotation, recipe.model().translation)
+  line = operation.text()
+  prefix = "{serial}{each(" ", "\t", "\n", "\r", " \t ")}"
+  if line.starts_with("-") {
+    expect parse(prefix + line) == operation
+  } else {
+    expect parse(prefix + line) fails :bad_syntax(at) and at == prefix.size
+  }
+}
+
 // With so few bytes to choose from, a change often leaves text that still parses.
 type Change { at: u8, pick: u8 }
 

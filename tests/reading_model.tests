@@ -79,6 +79,7 @@ fn first_term(tokens: [Token]) -> Term fails Problem {
   c = tokens[2]
   match (a.kind, b.kind, c.kind) {
     (:axis, _, _) => Term { column: column_of(a), value: 1, token_count: 1 }
+    (:number, :axis, _) if b.follows_space => fail :bad_syntax(b.at)
     (:number, :axis, _) => Term { column: column_of(b), value: int_of(a), token_count: 2 }
     (:number, :star, :axis) => Term { column: column_of(c), value: int_of(a), token_count: 3 }
     (:number, :slash, :number) => {
