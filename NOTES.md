@@ -1,7 +1,7 @@
 # Notes
 
 ## Open questions
-- **Should a space be allowed between a coefficient and its letter?** For now `2 x` is `2x`. So if a caller leaves the serial number on a line of a CIF file, `3 x-y,x,z+1/6` is read as `3x-y,x,z+1/6`, which has a determinant of 1 and is accepted. Requiring `3x` or `3 * x` would refuse that line, but `2 x` too.
+None.
 
 ## Rules that must always hold
 1. Every component of a translation is in [0, 24), whether it was parsed, composed, inverted or reduced.
@@ -10,6 +10,7 @@
 4. An operation that's printed and then parsed comes back the same.
 5. Composing, inverting and reducing never allocate or free memory.
 6. An answer is exact, or it's refused: no entry or translation wraps or is rounded, and no input causes a crash.
+7. A number that only white space parts from a letter is never read as its coefficient. The text is refused, wherever in it that occurs.
 
 ## Other rules
 - A matrix and its inverse are limited to entries within ±32,767. So every operation has an inverse, but composing can fail.
@@ -21,7 +22,7 @@
 - A denominator of 0 is refused as a bad translation.
 - A coefficient is written as a whole number before its letter. `x/2`, `1.0x` and `x*2` are bad syntax.
 - Quotes, two signs in a row, and signs or spaces from outside ASCII are bad syntax.
-- Spaces, tabs and line ends may stand anywhere but inside a run of digits or a decimal.
+- White space is spaces, tabs, line feeds and carriage returns. It may stand anywhere but inside a run of digits or a decimal, or between a coefficient and its letter if they have no `*`.
 - If text has several faults, the first one in its syntax or numbers is reported before any in its matrix. A term's form is judged before its numbers, and their size before their value. A matrix with an entry over the limit is too large, whatever its determinant.
 - `apply` doesn't check its point. One coordinate that's NaN or infinite spoils all three of the result's.
 - A row is printed with its terms in the order x, y, z and then the translation, in lower case, without spaces or `*`, as in `-x+2y+5/6`.

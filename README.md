@@ -46,7 +46,13 @@ The times are the best that bench/main.stet measured on a Xeon with AVX2. If a m
 demo/main.stet generates a space group in a fixed table, and expands an atom. Build it with `stet build demo/main.stet -o tmp/demo`, and run `tmp/demo` for quartz, or give it generators, as in `tmp/demo -x,y+1/2,-z+1/2 -x,-y,-z`.
 
 ## What's accepted
-Text has three rows with commas between them. A row is a sum of terms in any order, such as `x`, `-Y`, `2z`, `2*z`, `1/2`, `0.25` and `3`, with or without spaces. Only `parse`, `reduce` and `compose` can fail, each with a `Problem`:
+Text has three rows with commas between them. A row is a sum of terms in any order, such as `x`, `-Y`, `2z`, `2*z`, `1/2`, `0.25` and `3`. White space may stand around a term, a sign, a `*` or a `/`.
+
+A coefficient either touches its letter, as in `3x`, or has a `*` between them, as in `3*x` or `3 * x`. A whole number followed by white space and then a letter is bad syntax, at the byte of that letter. So the numbered CIF line `3 x-y,x,z+1/6` is refused at byte 2.
+
+That rule doesn't catch every serial number. A number before a sign is still a translation, so `2 -x,-y,z` is read as `-x,-y,z`. Take serial numbers and quotes off a line before you parse it.
+
+Only `parse`, `reduce` and `compose` can fail, each with a `Problem`:
 
 | Problem | Why |
 |-|-|
@@ -60,7 +66,7 @@ Text has three rows with commas between them. A row is a sum of terms in any ord
 - Every operation has a determinant of 1 or -1, and each component of its translation is in [0, 24).
 - `reduce` accepts exactly the matrices that have such a determinant and are within the limit. It keeps the matrix, and drops only whole lattice translations, as does `translated`. If it refuses a determinant, it reports the true one.
 - `parse` accepts exactly the text that's written as above, whose numbers fit and whose translations are multiples of 1/24, and whose matrix `reduce` would accept. It gives that matrix and that translation, less whole lattice translations. notation.stet defines what text means, in exact numbers and without the reader's code.
-- Text is refused if it has a fraction or a decimal anywhere in it that isn't a multiple of 1/24. This is proved apart from that definition, as a check on it.
+- Text is refused if it has a fraction or a decimal anywhere in it that isn't a multiple of 1/24. It's also refused if, anywhere in it, only white space parts a number from a letter that follows it. Both are proved apart from that definition, as a check on it.
 - `parse` blames the matrix only if nothing else is wrong with the text, and then gives the same problem as `reduce`.
 - `compose` gives the exact Seitz product whenever that's within the limit, and otherwise fails. The product moves a point whose coordinates are in twenty-fourths as the two operations do in turn, up to a lattice translation.
 - Composing any operation with its inverse, in either order, succeeds and gives the identity with zero translation.

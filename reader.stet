@@ -4,16 +4,17 @@
 //     row       = [sign] term { sign term }
 //     term      = [digits ["*"]] axis | digits ["/" digits] | [digits] "." [digits]
 //
-// White space may stand between any two of those pieces, except inside a decimal.
+// White space may stand between any two of those pieces, except inside a decimal, or between digits
+// and an axis that have no "*" between them.
 // notation.stet says what such text means, and the parts in proofs/ show that this agrees.
 
 part proofs/numbers, proofs/terms, proofs/rows, proofs/bad_numbers, proofs/reading_back
 
 import ./matrix
 import ./notation {
-  Sum, axis_of, decimal_meaning, fraction_meaning, in_24ths, int_meaning, is_bad_translation_at,
-  is_digits, is_parted_from_letter_at, multiple_meaning, row_meaning, term_meaning, text_meaning,
-  trimmed, with_term, with_terms,
+  Sum, axis_of, coefficient_meaning, decimal_meaning, fraction_meaning, in_24ths, int_meaning,
+  is_bad_translation_at, is_digits, is_parted_from_letter_at, multiple_meaning, row_meaning,
+  term_meaning, text_meaning, trimmed, with_term, with_terms,
 }
 import ./problem { Problem }
 import ./writer {
@@ -105,8 +106,10 @@ fn read_term(text: [u8], start: Size) -> Term fails Problem {
   next = skip_space(text, digits_end)
   if has_at(text, next, '/') { return read_fraction(text, start, digits_end, next) }
 
+  // Without a star, the letter has to touch the digits. Otherwise the serial number on a line such
+  // as "3 x-y,x,z" would be read as a coefficient.
   has_star = has_at(text, next, '*')
-  letter = if has_star { skip_space(text, next + 1) } else { next }
+  letter = if has_star { skip_space(text, next + 1) } else { digits_end }
   if axis_at(text, letter) is some(column) {
     value = number_in(text, start, digits_end)
     return Term { column, value, end: skip_space(text, letter + 1) }

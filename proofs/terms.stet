@@ -99,12 +99,13 @@ proof fn decimal_is_read(text: [u8], start: Size, point: Size, last: Size) {
   decimal_agrees(text, start, point, last)
 }
 
-// Without a star, `star` is the same as `letter`.
+// Without a star, `digits_end`, `star` and `letter` are all the same.
 proof fn multiple_is_read(text: [u8], start: Size, digits_end: Size, star: Size, letter: Size) {
   require start < digits_end,
     is_run(text, start, digits_end, digits),
     is_run(text, digits_end, star, white_space)
-  require star == letter or (is_run(text, star + 1, letter, white_space) and text[star] == '*')
+  require digits_end == star == letter
+    or (is_run(text, star + 1, letter, white_space) and text[star] == '*')
   require axis_at(text, letter) is not none
   claim term_agrees(text, start, letter + 1)
 
@@ -120,8 +121,7 @@ proof fn multiple_is_read(text: [u8], start: Size, digits_end: Size, star: Size,
     prove factor.strip_suffix("*") == some(text[start..star])
   }
 
-  prove int_meaning(factor.strip_suffix("*") else factor)
-    == text[start..digits_end].parse_digits(10)
+  prove coefficient_meaning(text[start..letter]) == text[start..digits_end].parse_digits(10)
   prove text.skip(start, digits) == digits_end
 }
 
@@ -161,7 +161,7 @@ proof fn term_read_is_meant(text: [u8], from: Size, term: Term) {
     last = text.skip(below, digits)
     fraction_is_read(text, start, digits_end, next, below, last)
     trimming_leaves(text, from, term.end, start, last)
-  } else if has_at(text, next, '*') or axis_at(text, next) is not none {
+  } else if has_at(text, next, '*') or axis_at(text, digits_end) is not none {
     letter = if has_at(text, next, '*') { skip_space(text, next + 1) } else { next }
     multiple_is_read(text, start, digits_end, next, letter)
   } else {
@@ -218,7 +218,7 @@ proof fn term_meant_is_read(text: [u8], from: Size, end: Size) {
         letter,
       )
     } else {
-      multiple_is_read(text, start, factor_end, letter, letter)
+      multiple_is_read(text, start, letter, letter, letter)
     }
   } else {
     prove term_meaning(piece) == decimal_meaning(piece, [])

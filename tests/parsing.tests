@@ -11,7 +11,7 @@ test "other ways to write the same operation" {
   text = each(
     "1/2+X,3/4-Y,2*X+Z",
     " + x + 1 / 2 ,\t- y - 1/4 , 2 * x + z \r\n",
-    "x+0.5,-y+.75,z+2 x",
+    "x+0.5,-y+.75,z+2 *x",
     "x-7/2,-y+0.7500000000000000000000000,x+z+x",
     "1x+0y+012/024,-y+1/2+1/4,2x+z+1.",
     "x+100000000000000000000.5,-y-2.25,2x+z-100000000000000000000",
@@ -145,7 +145,8 @@ test "long text is read exactly, to its end" {
   expect parse("x{"+23/24+y-y".repeat(n)},y,z").text() == "x+1/3,y,z"
   expect parse("x{"+y".repeat(32_767)},y,z").text() == "x+32767y,y,z"
   expect parse("x+{"9".repeat(n)}.5{"0".repeat(n)},y,z").text() == "x+1/2,y,z"
-  expect parse("{"0".repeat(n)}1{" ".repeat(n)}x,y,z") == identity()
+  expect parse("{"0".repeat(n)}1{" ".repeat(n)}*{" ".repeat(n)}x,y,z") == identity()
+  expect parse("{"0".repeat(n)}1{" ".repeat(n)}x,y,z") fails :bad_syntax(at) and at == 2 * n + 1
   expect parse("x+0.5{"0".repeat(n)}1,y,z") fails :bad_translation(2)
   expect parse("x{"+1/2".repeat(n)}+1/5,y,z") fails :bad_translation(at) and at == 4 * n + 2
 }
