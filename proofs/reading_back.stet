@@ -88,7 +88,6 @@ proof fn column_reads_back(text: [u8], at: Size, row: Row, column: Column, end: 
   } else if every k in 0..column { row[k] == 0 } {
     multiple_reads_back(text, at, row[column], column, end)
   } else {
-    prove text[at] == '+'
     multiple_reads_back(text, at + 1, row[column], column, end)
   }
 }

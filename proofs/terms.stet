@@ -122,7 +122,6 @@ proof fn multiple_is_read(text: [u8], start: Size, digits_end: Size, star: Size,
   }
 
   prove coefficient_meaning(text[start..letter]) == text[start..digits_end].parse_digits(10)
-  prove text.skip(start, digits) == digits_end
 }
 
 proof fn axis_is_read(text: [u8], start: Size) {
