@@ -1,3 +1,4 @@
+import ./groups { max_order }
 import ./matrix { max_entry }
 
 // Why an operation was refused. `at` counts bytes from the start of the text, starting at 0.
@@ -16,6 +17,21 @@ pub Problem is Shown {
       :number_too_large(at) => "the number at byte {at} is too large for 64 bits"
       :bad_determinant(found) => "the matrix's determinant is {found}, and must be 1 or -1"
       :too_large => "the matrix or its inverse has an entry beyond ±{max_entry}"
+    }
+  }
+}
+
+// Why a group was refused. Positions in a list start at 0, and `not_closed` means that doing the
+// operation at j and then the one at i isn't in the list.
+pub type GroupProblem = empty | too_many | repeated(at: Size) | not_closed(i: Size, j: Size)
+
+pub GroupProblem is Shown {
+  fn text(self) -> Text {
+    match self {
+      :empty => "the list has no operations"
+      :too_many => "there are more than {max_order} operations"
+      :repeated(at) => "the operation at position {at} repeats an earlier one"
+      :not_closed(i, j) => "doing the operation at position {j} and then {i} isn't in the list"
     }
   }
 }

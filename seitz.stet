@@ -12,6 +12,7 @@ must terminate
 import ./cells {
   Cells, are_small, is_reduced, rotation_in, small_inverse, small_product, translation_in,
 }
+import ./groups
 import ./matrix {
   cofactors_fit, entries_fit, exact_determinant, exact_dot, is_product, is_unimodular,
 }
@@ -34,6 +35,17 @@ pub type Vector = matrix.Vector
 pub type Matrix = matrix.Matrix
 
 pub type Problem = problem.Problem
+
+// No group has more operations than this.
+pub const max_order = groups.max_order
+
+// A fixed record of different operations that are closed under composing.
+pub type Group = groups.Group
+
+// Where an operation is in its group, counting from 0.
+pub type Position = groups.Position
+
+pub type GroupProblem = problem.GroupProblem
 
 // A symmetry operation, modulo whole lattice translations. It's a plain value of 32 bytes, so
 // assigning one overwrites a record where it is.
