@@ -18,6 +18,32 @@ type Products = [[u8; max_order]; max_order]
 // A list that doesn't use the heap.
 type Members { slots: [Operation; max_order], size: Size } where size <= max_order
 
+// Makes the smallest group that has the generators. The identity comes first, then the generators
+// in their order, and then the other products.
+pub fn Group.from_generators(generators: [Operation]) -> Group fails GroupProblem {
+  claim never allocates
+  claim never frees
+
+  var members = Members.new()
+  _ = members.include(identity())
+  for generator in generators { _ = members.include(generator) }
+
+  // Each operation in turn is composed with itself and the earlier ones, in both orders.
+  var products = [[u8(0); max_order]; max_order], done = 0
+  while done < members.size {
+    decreases max_order - done
+
+    for other in 0..done + 1 {
+      products[done][other] = u8(members.include_product(done, other))
+      products[other][done] = u8(members.include_product(other, done))
+    }
+
+    done += 1
+  }
+
+  Group { members, products }
+}
+
 // Makes a group from all of its operations, and keeps their order.
 pub fn Group.from_list(operations: [Operation]) -> Group fails GroupProblem {
   claim never allocates
@@ -78,4 +104,10 @@ fn Members.include(edit self, operation: Operation) -> Position fails GroupProbl
   @slots[@size] = operation
   @size += 1
   @size - 1
+}
+
+// Includes the operation that does the one at j and then the one at i.
+fn Members.include_product(edit self, i: Position, j: Position) -> Position fails GroupProblem {
+  product = @slots[i].compose(@slots[j]) catch _ { fail :product_too_large }
+  @include(product)
 }

@@ -23,13 +23,19 @@ pub Problem is Shown {
 
 // Why a group was refused. Positions in a list start at 0, and `not_closed` means that doing the
 // operation at j and then the one at i isn't in the list.
-pub type GroupProblem = empty | too_many | repeated(at: Size) | not_closed(i: Size, j: Size)
+pub type GroupProblem =
+  | empty
+  | too_many
+  | product_too_large
+  | repeated(at: Size)
+  | not_closed(i: Size, j: Size)
 
 pub GroupProblem is Shown {
   fn text(self) -> Text {
     match self {
       :empty => "the list has no operations"
       :too_many => "there are more than {max_order} operations"
+      :product_too_large => "a product's matrix or its inverse has an entry beyond ±{max_entry}"
       :repeated(at) => "the operation at position {at} repeats an earlier one"
       :not_closed(i, j) => "doing the operation at position {j} and then {i} isn't in the list"
     }

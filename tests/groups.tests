@@ -1,5 +1,5 @@
 import seitz { Group, GroupProblem, Operation, identity, parse }
-import ./samples { listed, parsed }
+import ./samples { generated, listed, parsed }
 
 const monoclinic = "-x,-y,-z x,y,z -x,y+1/2,-z+1/2 x,-y+1/2,z+1/2"
 
@@ -56,9 +56,62 @@ test "a refused list leaves the record as it was" {
   expect group.operations() == parsed(monoclinic)
 }
 
+test "the identity comes first, and then each generator once" {
+  quartz = generated("-y,x-y,z+2/3 x,y,z y,x,-z y,x,-z")
+  expect quartz.operations()
+    == parsed("x,y,z -y,x-y,z+2/3 y,x,-z -x+y,-x,z+1/3 x-y,-y,-z+1/3 -x,-x+y,-z+2/3")
+  expect quartz.position_of(parse("y+1,x,-z")) == 2
+  expect quartz.position_of(parse("-x,-y,-z")) is none
+
+  // A generator keeps its place, even if the earlier ones make it.
+  expect generated("-y,x,z y,-x,z").operations() == parsed("x,y,z -y,x,z y,-x,z -x,-y,z")
+}
+
+test "other generators make the same quartz, but the other screw doesn't" {
+  quartz = generated("-y,x-y,z+2/3 y,x,-z")
+  expect quartz.has_same_operations(generated("y,x,-z x-y,-y,-z+1/3"))
+  mirrored = generated("-y,x-y,z+1/3 y,x,-z")
+  expect mirrored.operations().size == 6
+  expect not quartz.has_same_operations(mirrored)
+}
+
+test "there may be any number of generators" {
+  expect generated("").operations() == [identity()]
+  expect generated("-x,-y,-z ".repeat(1000)).operations() == parsed("x,y,z -x,-y,-z")
+  expect Group.from_generators(translations(192) + translations(192)).operations()
+    == translations(192)
+  expect Group.from_generators(translations(193)) fails :too_many
+}
+
+test "generators may make up to 192 operations" {
+  expect generated("x+1/24,y,z x,y+1/8,z").operations().size == 192
+  expect generated("x+1/24,y,z x,y+1/12,z") fails :too_many
+}
+
+test "generators whose products never end are refused" {
+  expect generated("-x+32767y,y,z").operations().size == 2
+  expect generated("-x+32767y,y,z -x-32767y,y,z") fails :product_too_large
+  expect generated("x+y,y,z") fails :too_many
+}
+
+test "a small group is refused as too large if one of its products is" {
+  // These would make four operations, one of which is -x+32768z,-y+2z,z.
+  expect generated("-x+32766y+2z,y,z x-32766y+32766z,-y+2z,z") fails :product_too_large
+}
+
+fn regenerate(edit group: Group, texts: Str) { group = Group.from_generators(parsed(texts)) }
+
+test "refused generators leave the record as it was" {
+  var group = listed(monoclinic)
+  expect regenerate(edit group, each("x+y,y,z", "x+32767y,y,z")) fails _
+  expect group.operations() == parsed(monoclinic)
+}
+
 test "a group's problems are worded for a user" {
   expect "{GroupProblem.empty}" == "the list has no operations"
   expect "{GroupProblem.too_many}" == "there are more than 192 operations"
+  expect "{GroupProblem.product_too_large}"
+    == "a product's matrix or its inverse has an entry beyond ±32767"
   expect "{GroupProblem.repeated(3)}" == "the operation at position 3 repeats an earlier one"
   expect "{GroupProblem.not_closed(2, 1)}"
     == "doing the operation at position 1 and then 2 isn't in the list"

@@ -4,3 +4,5 @@ import seitz { Group, Operation }
 pub fn parsed(texts: Str) -> List<Operation> { texts.words().map(text => seitz.parse(text)) }
 
 pub fn listed(texts: Str) -> Group { Group.from_list(parsed(texts)) }
+
+pub fn generated(texts: Str) -> Group { Group.from_generators(parsed(texts)) }
