@@ -93,6 +93,9 @@ pub fn Group.has_same_operations(self, other: Group) -> Bool {
     and @operations().all(operation => other.operations().has(operation))
 }
 
+// The position of the operation that does the one at j and then the one at i.
+internal inline fn Group.product_at(self, i: Position, j: Position) -> Position { @products[i][j] }
+
 fn Members.new() -> Members { Members { slots: [identity(); max_order], size: 0 } }
 
 inline fn Members.list(self) -> [Operation] { @slots[..@size] }

@@ -1,5 +1,6 @@
 import ./groups { max_order }
 import ./matrix { max_entry }
+import ./sites { max_tolerance, min_tolerance }
 
 // Why an operation was refused. `at` counts bytes from the start of the text, starting at 0.
 pub type Problem =
@@ -38,6 +39,18 @@ pub GroupProblem is Shown {
       :product_too_large => "a product's matrix or its inverse has an entry beyond ±{max_entry}"
       :repeated(at) => "the operation at position {at} repeats an earlier one"
       :not_closed(i, j) => "doing the operation at position {j} and then {i} isn't in the list"
+    }
+  }
+}
+
+// Why an atom wasn't expanded.
+pub type AtomProblem = bad_point | bad_tolerance
+
+pub AtomProblem is Shown {
+  fn text(self) -> Text {
+    match self {
+      :bad_point => "the point has a coordinate that's NaN or infinite"
+      :bad_tolerance => "the tolerance must be from {min_tolerance.to_fixed(6)} to {max_tolerance}"
     }
   }
 }

@@ -19,6 +19,7 @@ import ./matrix {
 import ./notation { text_meaning }
 import ./problem
 import ./reader
+import ./sites
 import ./writer
 
 pub type Sum = notation.Sum
@@ -46,6 +47,13 @@ pub type Group = groups.Group
 pub type Position = groups.Position
 
 pub type GroupProblem = problem.GroupProblem
+
+// A fixed record of one atom's sites and site symmetry, which can be reused for the next atom.
+pub type Expansion = sites.Expansion
+
+pub type Site = sites.Site
+
+pub type AtomProblem = problem.AtomProblem
 
 // A symmetry operation, modulo whole lattice translations. It's a plain value of 32 bytes, so
 // assigning one overwrites a record where it is.
