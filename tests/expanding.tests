@@ -1,0 +1,134 @@
+// Compares groups and sites with the plain model, in cubic and hexagonal groups, in skewed settings
+// with large entries, and at points that are on, near and far from special positions.
+import random { Rng }
+import seitz { Expansion, Group, Operation }
+import ../model { Model, Recipe }
+import ./group_model { apart, closure, exact, fault_in, holding, image, site_positions, unmoved }
+import ./samples { parsed }
+
+const families = [
+  "-y,x,z z,x,y -x,-y,-z y,x,z -x,-y,z x,y+1/2,z+1/2",
+  "y+3/4,x+1/4,-z+1/2 z,x,y -x,-y,-z -x+3/4,-y+1/4,z+1/2 x,y+1/2,z+1/2",
+  "x-y,x,z -y,x-y,z y,x,-z -x,-y,-z x,y,z+1/2 x,y,z+1/3 x+2/3,y+1/3,z+1/3",
+  "x+1/24,y,z x,y+1/8,z -x,y,z -x,-y,z x,y,z",
+]
+
+fn model_of(operation: Operation) -> Model {
+  Model { rotation: operation.rotation(), translation: operation.translation() }
+}
+
+fn models_of(operations: [Operation]) -> List<Model> { operations.map(model_of) }
+
+// Some generators of one family, in the recipe's setting if they fit there.
+fn draw_generators(edit rng: Rng, recipe: Recipe) -> List<Operation> {
+  family = parsed(families[rng.below(families.size)])
+  setting = seitz.reduce(recipe.model().rotation, recipe.model().translation)
+  List.filled_by(rng.below(7), _ => {
+    generator = family[rng.below(family.size)]
+    setting.compose(generator).compose(setting.inverse()) catch :too_large { generator }
+  })
+}
+
+// A group whose identity may be anywhere.
+fn draw_group(edit rng: Rng, recipe: Recipe) -> Group {
+  loop {
+    group = Group.from_generators(draw_generators(edit rng, recipe)) catch _ { continue }
+    var operations = copy group.operations()
+    rng.shuffle(edit operations)
+    return Group.from_list(operations)
+  }
+}
+
+test "generating agrees with the model" (seed: Int, recipe: Recipe) {
+  var rng = random.new(seed)
+  generators = draw_generators(edit rng, recipe)
+  if closure(models_of(generators)) is some(expected) {
+    found = models_of(Group.from_generators(generators).operations())
+    expect found.size == expected.size and Set.of(found) == expected
+    var start: List<Model> = [unmoved]
+    for generator in generators { start.push_unique(model_of(generator)) }
+    expect found[..start.size] == start
+  } else {
+    expect Group.from_generators(generators) fails :too_many | :product_too_large
+  }
+}
+
+test "a damaged list is judged as the model says" (seed: Int, recipe: Recipe) {
+  var rng = random.new(seed)
+  var list = copy draw_group(edit rng, recipe).operations()
+  for _ in 0..rng.below(3) {
+    if list.is_empty() { break }
+    at = rng.below(list.size)
+    match rng.below(3) {
+      0 => _ = list.remove(at)
+      1 => list.insert(rng.below(list.size + 1), list[at])
+      else => list[at] = list[at].translated([0, 0, 12])
+    }
+  }
+
+  expected = fault_in(models_of(list))
+  group = Group.from_list(list) catch problem {
+    expect expected == problem
+    return
+  }
+
+  expect expected is none
+  expect group.operations() == list
+}
+
+fn draw_coordinate(edit rng: Rng, tolerance: F64) -> F64 {
+  special = [0.0, 0.0, 0.0, 0.5, 0.5, 0.25, 1.0 / 3.0, 2.0 / 3.0, 0.125][rng.below(9)]
+  reach = [0.0, 1e-16, 2e-9, tolerance, tolerance, 2.0 * tolerance, 1.0][rng.below(7)]
+  cells = [0.0, 0.0, 0.0, 0.0, 1.0, -3.0, 1e6, -1e12, 1e300][rng.below(9)]
+  special + reach * (2.0 * rng.float() - 1.0) + cells
+}
+
+fn expect_model_sites(atom: Expansion, group: [Model], point: [F64; 3], tolerance: F64) {
+  expect atom.sites().size * atom.site_symmetry().size == group.size
+  place = [exact(point[0]), exact(point[1]), exact(point[2])]
+  for site in atom.sites() {
+    [x, y, z] = site.point
+    expect apart([exact(x), exact(y), exact(z)], image(group[site.position], place)) <= exact(2e-9)
+    expect site.point.all(n => n.copysign(1.0).bits() == n.bits() and 1.0 - n > 1e-9)
+  }
+
+  // Rounding may decide a distance within a billionth of the tolerance, so there the model only
+  // gives the least and the most that the site symmetry can be.
+  least = closure(holding(group, place, exact(tolerance - 1e-9))) else panic("it's a subgroup")
+  most = closure(holding(group, place, exact(tolerance + 1e-9))) else panic("it's a subgroup")
+  symmetry = models_of(atom.site_symmetry())
+  found = Set.of(symmetry)
+  expect found.has_all(least) and most.has_all(found)
+  expect symmetry == group.filter(operation => found.has(operation))
+  expect atom.sites().map(site => Int(site.position)) == site_positions(group, symmetry)
+}
+
+test "expanding into one record agrees with the model" (seed: Int, recipe: Recipe) {
+  set_time_limit(120s)
+  var rng = random.new(seed), atom = Expansion.new()
+  group = draw_group(edit rng, recipe)
+  for _ in 0..20 {
+    tolerance = [0.000001, 0.001, 0.05, 0.1][rng.below(4)]
+    var point = [0.0; 3]
+    for i in 0..3 { point[i] = draw_coordinate(edit rng, tolerance) }
+    atom.expand(group, point, tolerance)
+    expect_model_sites(atom, models_of(group.operations()), point, tolerance)
+  }
+}
+
+test "the largest entries and the largest site symmetry agree with the model" {
+  generators = each(
+    "-x+32767y+32767z,y,z",
+    "x-32766y+32766z,-y+2z,z -x,-y,-z",
+    "x+1/12,y,z x,y+1/12,z",
+    "x+1/24,y,z -x,y,z x,-y,z x,y,-z",
+  )
+
+  group = Group.from_generators(parsed(generators))
+  var rng = random.new(1), atom = Expansion.new()
+  for _ in 0..10 {
+    point = [-rng.float(), -rng.float() / 20.0, rng.float() / 20.0]
+    atom.expand(group, point, 0.1)
+    expect_model_sites(atom, models_of(group.operations()), point, 0.1)
+  }
+}

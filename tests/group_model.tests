@@ -1,0 +1,86 @@
+// A slow, plain model of groups and sites, written from their rules. It calls none of the package's
+// code, and its coordinates are exact.
+import seitz { GroupProblem }
+import ../model { Model, is_storable }
+
+pub const unmoved = Model { rotation: [[1, 0, 0], [0, 1, 0], [0, 0, 1]], translation: [0, 0, 0] }
+
+// Every product of the generators, or none if they're too many or one is too large.
+pub fn closure(generators: [Model]) -> Set<Model>? {
+  var found = Set.of([unmoved]), waiting: List<Model> = [unmoved]
+  while waiting.pop() is some(operation) {
+    for generator in generators {
+      product = generator.after(operation)
+      if found.has(product) { continue }
+      if found.size == 192 or not is_storable(product.rotation) { return none }
+      found.add(product)
+      waiting.push(product)
+    }
+  }
+
+  found
+}
+
+pub fn fault_in(list: [Model]) -> GroupProblem? {
+  if list.is_empty() { return :empty }
+  if list.size > 192 { return :too_many }
+  for at, operation in list {
+    if list[..at].has(operation) { return :repeated(at) }
+  }
+
+  all = Set.of(list)
+  for i, second in list {
+    for j, first in list {
+      if not all.has(second.after(first)) { return :not_closed(i, j) }
+    }
+  }
+
+  none
+}
+
+// Coordinates are whole numbers, with this many to a cell edge.
+pub const edge: i128 = 3 << 60
+
+pub type Point = [i128; 3]
+
+pub fn exact(coordinate: F64) -> i128 {
+  part = (coordinate - coordinate.trunc()).ldexp(60).to_int() else panic("it's under 2^60")
+  3 * i128(part)
+}
+
+pub fn image(operation: Model, point: Point) -> Point {
+  var moved = [i128(0); 3]
+  for i in 0..3 {
+    moved[i] = i128(operation.translation[i]) * (edge / 24)
+    for j in 0..3 { moved[i] += i128(operation.rotation[i][j]) * point[j] }
+  }
+
+  moved
+}
+
+// The longest distance along an axis, ignoring whole cells.
+pub fn apart(a: Point, b: Point) -> i128 {
+  var longest: i128 = 0
+  for i in 0..3 {
+    forward = ((a[i] - b[i]) % edge + edge) % edge
+    longest = max(longest, min(forward, edge - forward))
+  }
+
+  longest
+}
+
+pub fn holding(group: [Model], point: Point, tolerance: i128) -> List<Model> {
+  group.filter(operation => apart(image(operation, point), point) <= tolerance)
+}
+
+// The position of the first operation that gives each site.
+pub fn site_positions(group: [Model], symmetry: [Model]) -> List<Int> {
+  var given = Set<Model>(), positions = List<Int>()
+  for position, operation in group {
+    if given.has(operation) { continue }
+    positions.push(position)
+    for first in symmetry { given.add(operation.after(first)) }
+  }
+
+  positions
+}
