@@ -1,54 +1,39 @@
-// Generates the space group of quartz from two operations, and lists where they put an oxygen atom.
-// To try another group, give its generators as arguments.
-import seitz { Operation }
+// Generates the space group of quartz from two operations, and lists where they put its atoms. To
+// try another group, give its generators as arguments.
+import seitz { Expansion, Group }
 
-// No space group has more operations than this in its conventional cell.
-const max_order = 192
+// A thousandth of a cell edge allows for coordinates that are rounded to four places.
+const tolerance = 0.001
 
-type Group { members: [Operation; max_order], order: Size } where order <= max_order
+const atoms: [(Str, [F64; 3]); 2] = [("Si", [0.4697, 0.0, 0.6667]), ("O", [0.4135, 0.2669, 0.7858])]
 
-data TooManyOperations {}
-
-TooManyOperations is Shown {
-  fn text(self) -> Text { "those generate more than {max_order} operations" }
+fn generated_by(texts: [Str]) -> Group {
+  Group.from_generators(texts.map(text => seitz.parse(text)))
 }
 
-// Overwrites the group's records with every product of the generators.
-fn Group.generate(edit self, generators: [Operation]) {
-  claim never allocates
+fn report(group: Group) -> List<Text> {
+  var lines: List<Text> = ["position  {"operation".pad_end(24)}inverse"]
+  for position, operation in group.operations() {
+    lines.push("{position.text().pad_end(10)}{operation.text().pad_end(24)}{operation.inverse()}")
+  }
 
-  @members[0] = seitz.identity()
-  @order = 1
-  var done = 0
-  while done < @order {
-    decreases max_order - done
-
-    for generator in generators {
-      product = generator.compose(@members[done])
-      if @members[..@order].has(product) { continue }
-      if @order == max_order { fail TooManyOperations {} }
-      @members[@order] = product
-      @order += 1
+  var atom = Expansion.new()
+  for (name, point) in atoms {
+    atom.expand(group, point, tolerance)
+    symmetry = atom.site_symmetry().map(operation => operation.text()).join("  ")
+    lines.push("")
+    lines.push("{name} has multiplicity {atom.sites().size}, and site symmetry {symmetry}")
+    for site in atom.sites() {
+      coordinates = site.point.map(n => n.to_fixed(4)).join(" ")
+      lines.push("{site.position.text().pad_end(10)}{coordinates}")
     }
-
-    done += 1
   }
-}
 
-fn print_group(texts: [Text]) {
-  var group = Group { members: [seitz.identity(); max_order], order: 0 }
-  group.generate(texts.map(text => seitz.parse(text)))
-
-  Console.print("{"operation".pad_end(24)}{"inverse".pad_end(24)}image of (0.4135, 0.2669, 0.1191)")
-  for operation in group.members[..group.order] {
-    image = operation.apply([0.4135, 0.2669, 0.1191]).map(n => (n - n.floor()).to_fixed(4))
-    Console.print(
-      "{operation.text().pad_end(24)}{operation.inverse().text().pad_end(24)}{image.join(" ")}"
-    )
-  }
+  lines
 }
 
 fn main() {
   arguments = Env.args().map(argument => argument.utf8_lossy())
-  print_group(if arguments.is_empty() { ["-y,x-y,z+2/3", "y,x,-z"] } else { arguments })
+  texts = if arguments.is_empty() { ["-y,x-y,z+2/3", "y,x,-z"] } else { arguments }
+  for line in report(generated_by(texts.map(text => text[..]))) { Console.print(line) }
 }
