@@ -1,14 +1,18 @@
 // Times each call, by rewriting a fixed table with the results for 1,000 operations or atoms.
 import random
-import seitz { Operation }
+import seitz { Expansion, Group, Operation }
 import extra/timing
 
 const count = 1000
 
-// Walks at random through the space group Fd-3m.
+// These make the 192 operations of the space group Fd-3m.
+fn sample_generators() -> List<Operation> {
+  ["z,x,y", "y+3/4,x+1/4,-z+1/2", "-x,-y,-z", "x,y+1/2,z+1/2"].map(text => seitz.parse(text))
+}
+
+// Walks at random through that group.
 fn sample_operations() -> [Operation; count] {
-  generators =
-    ["z,x,y", "y+3/4,x+1/4,-z+1/2", "-x,-y,-z", "x,y+1/2,z+1/2"].map(text => seitz.parse(text))
+  generators = sample_generators()
   var rng = random.new(1), operations = [seitz.identity(); count]
   for i in 1..count {
     operations[i] = operations[i - 1].compose(generators[rng.below(generators.size)])
@@ -24,7 +28,10 @@ fn main() {
   atoms = List.filled_by(count, i => [F64(i) / 1000.0, F64(i % 7) / 7.0, F64(i % 11) / 11.0])
   picks = timing.inputs([1, 50, 333, 999])
 
-  var table = copy operations, images = copy atoms
+  generators = sample_generators()
+  group = Group.from_generators(generators)
+
+  var table = copy operations, images = copy atoms, atom = Expansion.new()
   report = timing.run((edit bench) => {
     bench.time("compose", picks, pick => {
       for i in 0..count { table[i] = operations[pick].compose(operations[i]) }
@@ -56,7 +63,7 @@ fn main() {
 
     bench.time("apply", picks, pick => {
       operation = operations[pick]
-      for i, atom in atoms { images[i] = operation.apply(atom) }
+      for i, point in atoms { images[i] = operation.apply(point) }
       images[pick]
     })
 
@@ -66,6 +73,33 @@ fn main() {
     })
 
     bench.time("text", picks, _ => operations.sum(operation => operation.text().size))
+
+    bench.time("position_of", picks, _ => operations.count(each => group.position_of(each) == 0))
+
+    bench.time("expand", picks, _ => {
+      var sites = 0
+      for point in atoms {
+        atom.expand(group, point, 0.001)
+        sites += atom.sites().size
+      }
+
+      sites
+    })
+
+    bench.time("expand, special position", picks, pick => {
+      for i in 0..count {
+        atom.expand(group, [0.125, 0.125, 0.125 + F64(i + pick)], 0.001)
+      }
+
+      atom.sites().size
+    })
+
+    bench.time(
+      "from_generators, once",
+      picks,
+      _ => Group.from_generators(generators).operations()[9],
+    )
+    bench.time("from_list, once", picks, _ => Group.from_list(group.operations()).operations()[9])
   })
 
   Console.print("Each row is {count} calls, so a microsecond here is a nanosecond for one call.")
