@@ -3,10 +3,11 @@
 
 must be proved
 
-import ./matrix { Matrix, Vector, exact_dot, is_product }
+import ./algebra { inverses_cancel, is_the_product, product_associates }
+import ./matrix { Vector }
 import ./notation { is_bad_translation_at, is_parted_from_letter_at }
 import ./reader
-import ./seitz { Operation, identity, is_composition, parse }
+import ./seitz { Operation, identity, parse }
 
 // In either order, composing an operation with its inverse succeeds, and gives the identity.
 pub proof fn inverse_undoes(operation: Operation) {
@@ -81,40 +82,4 @@ spec fn moved(operation: Operation, i: Int, x: Int, y: Int, z: Int) -> Int {
 
   row = operation.rotation()[i]
   row[0] * x + row[1] * y + row[2] * z + operation.translation()[i]
-}
-
-proof fn is_the_product(a: Operation, b: Operation, product: Operation) {
-  require is_composition(a, b, product)
-  claim a.compose(b) == product
-
-  prove matrix.product(a.rotation(), b.rotation()) == product.rotation()
-  prove seitz.product_fits(a, b)
-  prove a.compose(b).rotation() == product.rotation()
-
-  equality_is_by_meaning(a.compose(b), product)
-}
-
-proof fn inverses_cancel(a: Operation, b: Operation) {
-  require seitz.is_inverse(a, b)
-  claim is_composition(a, b, identity()), is_composition(b, a, identity())
-
-  prove every i in 0..3 {
-    (exact_dot(a.rotation()[i], b.translation()) + a.translation()[i]).floor_mod(24) == 0
-  } by {
-    translations_cancel(a.rotation(), b.rotation(), a.translation(), b.translation(), i)
-  }
-}
-
-proof fn translations_cancel(m: Matrix, n: Matrix, t: Vector, u: Vector, i: Int) {
-  require 0 <= i < 3, is_product(m, n, matrix.unit)
-  require every k in 0..3 { u[k] == (-exact_dot(n[k], t)).floor_mod(24) }
-  claim (exact_dot(m[i], u) + t[i]).floor_mod(24) == 0
-
-  product_associates(m, n, matrix.unit, t, i)
-}
-
-proof fn product_associates(a: Matrix, b: Matrix, m: Matrix, v: Vector, i: Int) {
-  require 0 <= i < 3, is_product(a, b, m)
-  claim exact_dot(m[i], v)
-    == a[i][0] * exact_dot(b[0], v) + a[i][1] * exact_dot(b[1], v) + a[i][2] * exact_dot(b[2], v)
 }
