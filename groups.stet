@@ -1,5 +1,8 @@
 // Groups of symmetry operations, in fixed records.
 
+part proofs/groups
+
+import ./algebra { gives }
 import ./problem { GroupProblem }
 import ./seitz { Operation, identity }
 
@@ -10,6 +13,8 @@ pub type Position = Int where 0 <= it < max_order
 
 // Different operations that are closed under composing.
 pub type Group { members: Members, products: Products }
+  claim @members.size > 0
+  claim is_filled(@members.list(), @products, @members.size)
 
 // Row i and column j hold the position of the operation that does j and then i. Making a group
 // has to find each of these anyway, and keeping them saves every atom from searching for them.
@@ -17,6 +22,7 @@ type Products = [[u8; max_order]; max_order]
 
 // A list that doesn't use the heap.
 type Members { slots: [Operation; max_order], size: Size } where size <= max_order
+  claim are_different(@slots[..@size])
 
 // Makes the smallest group that has the generators. The identity comes first, then the generators
 // in their order, and then the other products.
@@ -31,9 +37,15 @@ pub fn Group.from_generators(generators: [Operation]) -> Group fails GroupProble
   // Each operation in turn is composed with itself and the earlier ones, in both orders.
   var products = [[u8(0); max_order]; max_order], done = 0
   while done < members.size {
+    invariant is_filled(members.list(), products, done)
     decreases max_order - done
 
     for other in 0..done + 1 {
+      invariant done < members.size and is_filled(members.list(), products, done)
+      invariant every k in 0..other {
+        is_entry(members.list(), products, done, k) and is_entry(members.list(), products, k, done)
+      }
+
       products[done][other] = u8(members.include_product(done, other))
       products[other][done] = u8(members.include_product(other, done))
     }
@@ -46,6 +58,19 @@ pub fn Group.from_generators(generators: [Operation]) -> Group fails GroupProble
 
 // Makes a group from all of its operations, and keeps their order.
 pub fn Group.from_list(operations: [Operation]) -> Group fails GroupProblem {
+  claim if succeeds { result.operations() == operations }
+  claim if operations.is_empty() {
+    fails :empty
+  } else if operations.size > max_order {
+    fails :too_many
+  } else if not are_different(operations) {
+    fails :repeated(at) and is_first_repeat(operations, at)
+  } else if not is_closed(operations) {
+    fails :not_closed(i, j) and is_first_gap(operations, i, j)
+  } else {
+    succeeds
+  }
+
   claim never allocates
   claim never frees
 
@@ -53,12 +78,26 @@ pub fn Group.from_list(operations: [Operation]) -> Group fails GroupProblem {
   if operations.size > max_order { fail :too_many }
   var members = Members.new()
   for at, operation in operations {
+    invariant members.list() == operations[..at]
+
     if members.include(operation) != at { fail :repeated(at) }
   }
 
   var products = [[u8(0); max_order]; max_order]
   for i, second in operations {
+    invariant every a in 0..i {
+      every b in 0..operations.size { is_entry(operations, products, a, b) }
+    }
+
     for j, first in operations {
+      invariant every a in 0..i {
+        every b in 0..operations.size { is_entry(operations, products, a, b) }
+      }
+
+      invariant every b in 0..j { is_entry(operations, products, i, b) }
+
+      proof gap_is_first(operations, products, i, j)
+      proof algebra.compose_gives(second, first)
       product = second.compose(first) catch _ { fail :not_closed(i, j) }
       position = operations.find(product) else fail :not_closed(i, j)
       products[i][j] = u8(position)
@@ -69,6 +108,7 @@ pub fn Group.from_list(operations: [Operation]) -> Group fails GroupProblem {
 }
 
 pub inline fn Group.operations(self) -> [Operation] {
+  claim 1 <= result.size <= 192, are_different(result), is_closed(result)
   claim never allocates
   claim never frees
 
@@ -77,6 +117,11 @@ pub inline fn Group.operations(self) -> [Operation] {
 
 // Returns none if the group doesn't have the operation.
 pub fn Group.position_of(self, operation: Operation) -> Position? {
+  claim (result is not none) == @operations().has(operation)
+  claim if result is some(position) {
+    position < @operations().size and @operations()[position] == operation
+  }
+
   claim never allocates
   claim never frees
 
@@ -86,15 +131,23 @@ pub fn Group.position_of(self, operation: Operation) -> Position? {
 
 // Whether the two groups have the same operations, in whatever order.
 pub fn Group.has_same_operations(self, other: Group) -> Bool {
+  claim result
+    == (has_all(@operations(), other.operations()) and has_all(other.operations(), @operations()))
   claim never allocates
   claim never frees
 
+  proof sizes_compare(@operations(), other.operations())
+  proof sizes_compare(other.operations(), @operations())
   @operations().size == other.operations().size
     and @operations().all(operation => other.operations().has(operation))
 }
 
 // The position of the operation that does the one at j and then the one at i.
-internal inline fn Group.product_at(self, i: Position, j: Position) -> Position { @products[i][j] }
+internal inline fn Group.product_at(self, i: Position, j: Position) -> Position {
+  claim result == @times(i, j)
+
+  @products[i][j]
+}
 
 fn Members.new() -> Members { Members { slots: [identity(); max_order], size: 0 } }
 
@@ -102,6 +155,14 @@ inline fn Members.list(self) -> [Operation] { @slots[..@size] }
 
 // Returns the operation's position, after adding it at the end if it's new.
 fn Members.include(edit self, operation: Operation) -> Position fails GroupProblem {
+  claim fails == (old @size == max_order and not (old self).list().has(operation))
+  claim if fails { fails :too_many and identical(self, old self) }
+  claim if succeeds {
+    @list() == with_member((old self).list(), operation)
+      and result < @size
+      and @list()[result] == operation
+  }
+
   if @list().find(operation) is some(position) { return position }
   if @size == max_order { fail :too_many }
   @slots[@size] = operation
@@ -111,6 +172,57 @@ fn Members.include(edit self, operation: Operation) -> Position fails GroupProbl
 
 // Includes the operation that does the one at j and then the one at i.
 fn Members.include_product(edit self, i: Position, j: Position) -> Position fails GroupProblem {
+  proved require i < @size, j < @size
+  claim if succeeds {
+    result < @size
+      and gives(@list()[i], @list()[j], @list()[result])
+      and @list() == with_member((old self).list(), @list()[result])
+  }
+
+  proof algebra.compose_gives(@slots[i], @slots[j])
   product = @slots[i].compose(@slots[j]) catch _ { fail :product_too_large }
   @include(product)
+}
+
+// The claims above are written in terms of these definitions, which are never compiled.
+
+pub spec fn are_different(list: [Operation]) -> Bool {
+  every i in 0..list.size {
+    every j in 0..i { list[i] != list[j] }
+  }
+}
+
+pub spec fn has_all(list: [Operation], wanted: [Operation]) -> Bool {
+  every operation in wanted { list.has(operation) }
+}
+
+// Whether doing the operation at j and then the one at i is in the list.
+pub spec fn has_product(list: [Operation], i: Int, j: Int) -> Bool {
+  0 <= i < list.size
+    and 0 <= j < list.size
+    and any product in list { gives(list[i], list[j], product) }
+}
+
+pub spec fn is_closed(list: [Operation]) -> Bool {
+  every i in 0..list.size {
+    every j in 0..list.size { has_product(list, i, j) }
+  }
+}
+
+pub spec fn is_first_repeat(list: [Operation], at: Int) -> Bool {
+  0 <= at < list.size and list[..at].has(list[at]) and are_different(list[..at])
+}
+
+pub spec fn is_first_gap(list: [Operation], i: Int, j: Int) -> Bool {
+  0 <= i < list.size
+    and 0 <= j < list.size
+    and not has_product(list, i, j)
+    and (every b in 0..j { has_product(list, i, b) })
+    and every a in 0..i {
+      every b in 0..list.size { has_product(list, a, b) }
+    }
+}
+
+spec fn with_member(list: [Operation], operation: Operation) -> [Operation] {
+  if list.has(operation) { list } else { list + [operation] }
 }
