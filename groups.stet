@@ -27,26 +27,50 @@ type Members { slots: [Operation; max_order], size: Size } where size <= max_ord
 // Makes the smallest group that has the generators. The identity comes first, then the generators
 // in their order, and then the other products.
 pub fn Group.from_generators(generators: [Operation]) -> Group fails GroupProblem {
+  claim if succeeds { first_members(generators).is_prefix_of(result.operations()) }
+  claim if succeeds { has_all(result.operations(), generators) }
+  claim if fails problem { problem is :too_many | :product_too_large }
+
+  // Nothing is added that needn't be, and generators are refused only if no group has them all.
+  claim every other: Group {
+    if has_all(other.operations(), generators) {
+      succeeds and has_all(other.operations(), result.operations())
+    }
+  }
+
   claim never allocates
   claim never frees
 
   var members = Members.new()
   _ = members.include(identity())
-  for generator in generators { _ = members.include(generator) }
+  prove every other: Group { other.operations().has(identity()) } by { has_identity(other) }
+  for at, generator in generators {
+    invariant members.list() == first_members(generators[..at])
+    invariant is_needed(members.list(), generators)
+
+    proof generator_is_needed(members.list(), generators, at)
+    _ = members.include(generator)
+  }
 
   // Each operation in turn is composed with itself and the earlier ones, in both orders.
   var products = [[u8(0); max_order]; max_order], done = 0
   while done < members.size {
+    invariant first_members(generators).is_prefix_of(members.list())
+    invariant is_needed(members.list(), generators)
     invariant is_filled(members.list(), products, done)
     decreases max_order - done
 
     for other in 0..done + 1 {
+      invariant first_members(generators).is_prefix_of(members.list())
+      invariant is_needed(members.list(), generators)
       invariant done < members.size and is_filled(members.list(), products, done)
       invariant every k in 0..other {
         is_entry(members.list(), products, done, k) and is_entry(members.list(), products, k, done)
       }
 
+      proof product_is_needed(members.list(), generators, done, other)
       products[done][other] = u8(members.include_product(done, other))
+      proof product_is_needed(members.list(), generators, other, done)
       products[other][done] = u8(members.include_product(other, done))
     }
 
@@ -173,6 +197,14 @@ fn Members.include(edit self, operation: Operation) -> Position fails GroupProbl
 // Includes the operation that does the one at j and then the one at i.
 fn Members.include_product(edit self, i: Position, j: Position) -> Position fails GroupProblem {
   proved require i < @size, j < @size
+  claim if fails problem { problem is :too_many | :product_too_large }
+  claim if (old @slots[i]).compose(old @slots[j]) returns product {
+    fails == (with_member((old self).list(), product).size > max_order)
+      and if succeeds { @list()[result] == product }
+  } else {
+    fails
+  }
+
   claim if succeeds {
     result < @size
       and gives(@list()[i], @list()[j], @list()[result])
@@ -223,6 +255,14 @@ pub spec fn is_first_gap(list: [Operation], i: Int, j: Int) -> Bool {
     }
 }
 
-spec fn with_member(list: [Operation], operation: Operation) -> [Operation] {
+// The identity and then the generators, each only once.
+pub spec fn first_members(generators: [Operation]) -> [Operation] {
+  claim result.size > 0, has_all(result, generators)
+
+  last = generators.last() else return [identity()]
+  with_member(first_members(generators[..generators.size - 1]), last)
+}
+
+pub spec fn with_member(list: [Operation], operation: Operation) -> [Operation] {
   if list.has(operation) { list } else { list + [operation] }
 }

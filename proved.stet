@@ -4,6 +4,7 @@
 must be proved
 
 import ./algebra { inverses_cancel, is_the_product, product_associates }
+import ./groups { Group }
 import ./matrix { Vector }
 import ./notation { is_bad_translation_at, is_parted_from_letter_at }
 import ./reader
@@ -74,6 +75,18 @@ pub proof fn product_moves_points_in_turn(second: Operation, first: Operation, p
 
   a = second.rotation()
   product_associates(a, first.rotation(), matrix.product(a, first.rotation()), p, i)
+}
+
+// Every group has the identity, and each product and inverse of its operations.
+pub proof fn every_group_is_complete(group: Group, a: Operation, b: Operation) {
+  spec operations = group.operations()
+  claim operations.has(identity())
+  claim if operations.has(a) { operations.has(a.inverse()) }
+  claim if operations.has(a) and operations.has(b) { operations.has(a.compose(b)) }
+
+  groups.has_identity(group)
+  if operations.has(a) { groups.has_each_inverse(group, a) }
+  if operations.has(a) and operations.has(b) { groups.has_each_product(group, a, b) }
 }
 
 // Coordinate i of the image of a point, all in twenty-fourths.

@@ -1,4 +1,4 @@
-// The proof that a group's table holds its products.
+// The proofs that a group's table holds its products, and that it obeys the laws of a group.
 part of groups
 
 // Whether the table is right at row i and column j.
@@ -37,4 +37,198 @@ proof fn gap_is_first(list: [Operation], products: Products, i: Int, j: Int) {
 
   require every b in 0..j { is_entry(list, products, i, b) }
   claim if not has_product(list, i, j) { is_first_gap(list, i, j) and not is_closed(list) }
+}
+
+pub proof fn times_gives(group: Group, i: Int, j: Int) {
+  spec list = group.operations()
+
+  require 0 <= i < group.operations().size, 0 <= j < group.operations().size
+
+  claim 0 <= group.times(i, j) < list.size and gives(list[i], list[j], list[group.times(i, j)])
+}
+
+pub proof fn times_associates(group: Group, i: Int, j: Int, k: Int) {
+  require 0 <= i < group.operations().size,
+    0 <= j < group.operations().size,
+    0 <= k < group.operations().size
+  claim group.times(group.times(i, j), k) == group.times(i, group.times(j, k))
+
+  list = group.operations()
+  ij = group.times(i, j)
+  jk = group.times(j, k)
+  times_gives(group, i, j)
+  times_gives(group, j, k)
+  times_gives(group, ij, k)
+  times_gives(group, i, jk)
+  algebra.composing_associates(
+    list[i],
+    list[j],
+    list[k],
+    list[ij],
+    list[jk],
+    list[group.times(ij, k)],
+  )
+  algebra.only_one_product(list[i], list[jk], list[group.times(ij, k)], list[group.times(i, jk)])
+}
+
+pub proof fn times_cancels(group: Group, i: Int, j: Int, k: Int) {
+  require 0 <= i < group.operations().size,
+    0 <= j < group.operations().size,
+    0 <= k < group.operations().size
+  claim if group.times(i, j) == group.times(i, k) { j == k }
+
+  list = group.operations()
+  times_gives(group, i, j)
+  times_gives(group, i, k)
+  if group.times(i, j) == group.times(i, k) {
+    algebra.composing_cancels(list[i], list[j], list[k], list[group.times(i, j)])
+  }
+}
+
+// Different positions in the group, whose operations are closed under composing.
+pub spec fn is_subgroup(group: Group, positions: [Int]) -> Bool {
+  positions.size > 0
+    and positions.all_distinct(p => p)
+    and (every p in positions { 0 <= p < group.operations().size })
+    and every i in positions {
+      every j in positions { positions.has(group.times(i, j)) }
+    }
+}
+
+// Composing one operation with each of a subgroup's gives different ones.
+pub proof fn coset_is_distinct(group: Group, positions: [Int], g: Int) {
+  require is_subgroup(group, positions), 0 <= g < group.operations().size
+  claim positions.all_distinct(h => group.times(g, h))
+
+  prove every i in 0..positions.size {
+    every j in 0..i { group.times(g, positions[i]) != group.times(g, positions[j]) }
+  } by {
+    times_cancels(group, g, positions[i], positions[j])
+  }
+}
+
+// A row of a subgroup's table has no repeats, and so it has every member.
+pub proof fn row_is_complete(group: Group, positions: [Int], a: Int, b: Int) {
+  require is_subgroup(group, positions), positions.has(a), positions.has(b)
+  claim any x in positions { group.times(a, x) == b }
+
+  coset_is_distinct(group, positions, a)
+  pigeonhole(positions, x => group.times(a, x), positions)
+}
+
+pub proof fn subgroup_has_identity(group: Group, positions: [Int]) {
+  require is_subgroup(group, positions)
+  claim any p in positions { group.operations()[p] == identity() }
+
+  list = group.operations()
+  a = positions[0]
+  row_is_complete(group, positions, a, a)
+  if positions.first_where(x => group.times(a, x) == a) is some(x) {
+    times_gives(group, a, x)
+    algebra.identity_gives(list[a])
+    algebra.composing_cancels(list[a], list[x], identity(), list[a])
+  }
+}
+
+proof fn whole_is_subgroup(group: Group) {
+  claim is_subgroup(group, range_list(0, group.operations().size))
+
+  all = range_list(0, group.operations().size)
+  prove every i in all {
+    every j in all { all.has(group.times(i, j)) }
+  } by {
+    times_gives(group, i, j)
+    prove all[group.times(i, j)] == group.times(i, j)
+  }
+}
+
+pub proof fn has_identity(group: Group) {
+  claim group.operations().has(identity())
+
+  whole_is_subgroup(group)
+  subgroup_has_identity(group, range_list(0, group.operations().size))
+}
+
+pub proof fn has_each_product(group: Group, a: Operation, b: Operation) {
+  require group.operations().has(a), group.operations().has(b)
+  claim a.compose(b) returns product and gives(a, b, product) and group.operations().has(product)
+
+  algebra.compose_gives(a, b)
+  if group.operations().find(a) is some(i) and group.operations().find(b) is some(j) {
+    times_gives(group, i, j)
+  }
+}
+
+pub proof fn has_each_inverse(group: Group, a: Operation) {
+  require group.operations().has(a)
+  claim group.operations().has(a.inverse())
+
+  list = group.operations()
+  all = range_list(0, list.size)
+  has_identity(group)
+  whole_is_subgroup(group)
+  if list.find(a) is some(i) and list.find(identity()) is some(e) {
+    prove all[i] == i and all[e] == e
+    row_is_complete(group, all, i, e)
+    if all.first_where(x => group.times(i, x) == e) is some(x) {
+      times_gives(group, i, x)
+      algebra.inverse_gives(a)
+      algebra.composing_cancels(a, list[x], a.inverse(), identity())
+    }
+  }
+}
+
+// Whether every group that has the generators has all of the list.
+spec fn is_needed(list: [Operation], generators: [Operation]) -> Bool {
+  every other: Group {
+    if has_all(other.operations(), generators) { has_all(other.operations(), list) }
+  }
+}
+
+// Adding this operation keeps the list inside every group that has the generators, so if there is
+// such a group, it fits.
+spec fn may_add(list: [Operation], generators: [Operation], operation: Operation) -> Bool {
+  is_needed(with_member(list, operation), generators) and every other: Group {
+    if has_all(other.operations(), generators) { with_member(list, operation).size <= max_order }
+  }
+}
+
+proof fn needed_fits(list: [Operation], generators: [Operation], operation: Operation) {
+  require are_different(list), is_needed(list, generators), is_needed([operation], generators)
+  claim may_add(list, generators, operation)
+
+  longer = with_member(list, operation)
+  prove are_different(longer)
+  prove is_needed(longer, generators)
+  prove every other: Group {
+    if has_all(other.operations(), generators) { longer.size <= max_order }
+  } by {
+    sizes_compare(longer, other.operations())
+  }
+}
+
+proof fn generator_is_needed(list: [Operation], generators: [Operation], at: Int) {
+  require are_different(list), is_needed(list, generators), 0 <= at < generators.size
+  claim may_add(list, generators, generators[at])
+
+  needed_fits(list, generators, generators[at])
+}
+
+proof fn product_is_needed(list: [Operation], generators: [Operation], i: Int, j: Int) {
+  require are_different(list), is_needed(list, generators), 0 <= i < list.size, 0 <= j < list.size
+  claim if list[i].compose(list[j]) returns product {
+    may_add(list, generators, product)
+  } else {
+    every other: Group { not has_all(other.operations(), generators) }
+  }
+
+  prove every other: Group {
+    if has_all(other.operations(), generators) {
+      list[i].compose(list[j]) returns product and other.operations().has(product)
+    }
+  } by {
+    has_each_product(other, list[i], list[j])
+  }
+
+  if list[i].compose(list[j]) returns product { needed_fits(list, generators, product) }
 }
