@@ -168,8 +168,10 @@ pub fn Group.has_same_operations(self, other: Group) -> Bool {
 
 // The position of the operation that does the one at j and then the one at i.
 internal inline fn Group.product_at(self, i: Position, j: Position) -> Position {
+  proved require i < @operations().size, j < @operations().size
   claim result == @times(i, j)
 
+  proof times_gives(self, i, j)
   @products[i][j]
 }
 

@@ -1,34 +1,72 @@
 // Subgroups and their cosets, worked out on the positions of a group's operations.
 
-import ./groups { Group, Position, max_order }
+part proofs/cosets
+
+import ./algebra
+import ./groups { Group, Position, is_subgroup, max_order }
+import ./seitz
 
 // A set of positions, both as a flag for each and as a list in the order that they were added.
-pub type Subset { flags: [Bool; max_order], slots: [u8; max_order], size: Size }
+pub type Subset { flags: [Bool; max_order], slots: [Position; max_order], size: Size }
   where size <= max_order
+  claim @slots[..@size].all_distinct(p => p)
+  claim every p in 0..max_order { @flags[p] == @slots[..@size].has(p) }
 
 pub fn Subset.new() -> Subset {
+  claim result.positions().is_empty()
+
   Subset { flags: [false; max_order], slots: [0; max_order], size: 0 }
 }
 
-pub inline fn Subset.has(self, position: Position) -> Bool { @flags[position] }
+pub inline fn Subset.has(self, position: Position) -> Bool {
+  claim result == @positions().has(position)
 
-pub inline fn Subset.positions(self) -> [u8] { @slots[..@size] }
+  @flags[position]
+}
+
+pub inline fn Subset.positions(self) -> [Position] {
+  claim result.all_distinct(p => p)
+
+  @slots[..@size]
+}
 
 pub inline fn Subset.add(edit self, position: Position) {
+  spec before = (old self).positions()
+  claim @positions() == if before.has(position) { before } else { before + [position] }
+
   if @has(position) { return }
+  prove @size < max_order by {
+    pigeonhole_in_range(@positions() + [position], p => p, 0, max_order)
+  }
+
   @flags[position] = true
-  @slots[@size] = u8(position)
+  @slots[@size] = position
   @size += 1
 }
 
 // Adds every product, which makes this the smallest subgroup with the operations that it had.
 pub fn Subset.close(edit self, group: Group) {
+  spec seeds = (old self).positions()
+  proved require @positions().size > 0, every p in @positions() { p < group.operations().size }
+  claim is_subgroup(group, @positions())
+  claim seeds.is_prefix_of(@positions()), follows_from(group, @positions(), seeds)
+
   var done = 0
   while done < @size {
+    invariant seeds.is_prefix_of(@positions()), follows_from(group, @positions(), seeds)
+    invariant has_products(group, @positions(), done)
     decreases max_order - done
 
     for other in 0..done + 1 {
+      invariant seeds.is_prefix_of(@positions()), follows_from(group, @positions(), seeds)
+      invariant done < @size, has_products(group, @positions(), done)
+      invariant every k in 0..other {
+        has_product(group, @positions(), done, k) and has_product(group, @positions(), k, done)
+      }
+
+      proof product_follows(group, @positions(), seeds, done, other)
       @add(group.product_at(@slots[done], @slots[other]))
+      proof product_follows(group, @positions(), seeds, other, done)
       @add(group.product_at(@slots[other], @slots[done]))
     }
 
@@ -38,5 +76,28 @@ pub fn Subset.close(edit self, group: Group) {
 
 // Whether doing one of the subgroup's operations and then g never gives one that's before g.
 pub inline fn is_first_of_coset(group: Group, subgroup: Subset, g: Position) -> Bool {
+  proved require is_subgroup(group, subgroup.positions()), g < group.operations().size
+  claim result == is_first(group, subgroup.positions(), g)
+
   subgroup.positions().all(h => group.product_at(g, h) >= g)
+}
+
+// The claims above are written in terms of these definitions, which are never compiled.
+
+pub spec fn is_first(group: Group, subgroup: [Int], g: Int) -> Bool {
+  every h in subgroup { group.times(g, h) >= g }
+}
+
+// Whether `other` has the operation at each of these positions in `group`.
+pub spec fn has_each(other: Group, group: Group, positions: [Int]) -> Bool {
+  every p in positions {
+    0 <= p < group.operations().size and other.operations().has(group.operations()[p])
+  }
+}
+
+// Whether these are positions in the group, and every group that has the seeds has them too.
+pub spec fn follows_from(group: Group, positions: [Int], seeds: [Int]) -> Bool {
+  (every p in positions { 0 <= p < group.operations().size }) and every other: Group {
+    if has_each(other, group, seeds) { has_each(other, group, positions) }
+  }
 }

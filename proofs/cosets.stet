@@ -1,0 +1,185 @@
+// The proofs that closing a set gives a subgroup, and that its cosets share out the whole group
+// equally, which is Lagrange's theorem.
+part of subgroups
+
+spec fn has_product(group: Group, positions: [Int], i: Int, j: Int) -> Bool {
+  0 <= i < positions.size
+    and 0 <= j < positions.size
+    and positions.has(group.times(positions[i], positions[j]))
+}
+
+// Whether the list has each product of its first `count` items.
+spec fn has_products(group: Group, positions: [Int], count: Int) -> Bool {
+  every i in 0..count {
+    every j in 0..count { has_product(group, positions, i, j) }
+  }
+}
+
+proof fn product_follows(group: Group, positions: [Int], seeds: [Int], i: Int, j: Int) {
+  require follows_from(group, positions, seeds), 0 <= i < positions.size, 0 <= j < positions.size
+  claim follows_from(group, positions + [group.times(positions[i], positions[j])], seeds)
+
+  list = group.operations()
+  a = positions[i]
+  b = positions[j]
+  groups.times_gives(group, a, b)
+  algebra.compose_gives(list[a], list[b])
+  prove every other: Group {
+    if has_each(other, group, seeds) { other.operations().has(list[group.times(a, b)]) }
+  } by {
+    groups.has_each_product(other, list[a], list[b])
+  }
+}
+
+// The lowest position among the products of g with the subgroup's operations.
+spec fn first_in_coset(group: Group, subgroup: [Int], g: Int) -> Int {
+  claim every h in subgroup { result <= group.times(g, h) }
+  claim subgroup.size == 0 or any h in subgroup { result == group.times(g, h) }
+
+  last = subgroup.last() else return 0
+  if subgroup.size == 1 { return group.times(g, last) }
+  min(first_in_coset(group, subgroup[..subgroup.size - 1], g), group.times(g, last))
+}
+
+spec fn is_in_coset(group: Group, subgroup: [Int], g: Int, x: Int) -> Bool {
+  any h in subgroup { group.times(g, h) == x }
+}
+
+proof fn in_own_coset(group: Group, subgroup: [Int], g: Int) {
+  require is_subgroup(group, subgroup), 0 <= g < group.operations().size
+  claim is_in_coset(group, subgroup, g, g)
+
+  list = group.operations()
+  groups.subgroup_has_identity(group, subgroup)
+  if subgroup.first_where(p => list[p] == seitz.identity()) is some(e) {
+    groups.times_gives(group, g, e)
+    algebra.identity_gives(list[g])
+    algebra.only_one_product(list[g], list[e], list[g], list[group.times(g, e)])
+    prove group.times(g, e) == g
+  }
+}
+
+// Any member of a coset has that same coset.
+proof fn cosets_agree(group: Group, subgroup: [Int], g: Int, x: Int, y: Int) {
+  require is_subgroup(group, subgroup), 0 <= g < group.operations().size
+  require is_in_coset(group, subgroup, g, x)
+  claim 0 <= x < group.operations().size
+  claim is_in_coset(group, subgroup, g, y) == is_in_coset(group, subgroup, x, y)
+
+  if subgroup.first_where(h => group.times(g, h) == x) is some(h) {
+    groups.times_gives(group, g, h)
+    if subgroup.first_where(k => group.times(x, k) == y) is some(k) {
+      groups.times_associates(group, g, h, k)
+      prove subgroup.has(group.times(h, k))
+      prove is_in_coset(group, subgroup, g, y)
+    }
+
+    if subgroup.first_where(k => group.times(g, k) == y) is some(k) {
+      groups.row_is_complete(group, subgroup, h, k)
+      if subgroup.first_where(m => group.times(h, m) == k) is some(m) {
+        groups.times_associates(group, g, h, m)
+        prove is_in_coset(group, subgroup, x, y)
+      }
+    }
+  }
+}
+
+proof fn first_is_shared(group: Group, subgroup: [Int], g: Int, x: Int) {
+  require is_subgroup(group, subgroup),
+    0 <= g < group.operations().size,
+    0 <= x < group.operations().size
+  claim 0 <= first_in_coset(group, subgroup, x) < group.operations().size
+  claim (first_in_coset(group, subgroup, x) == g)
+    == (is_first(group, subgroup, g) and is_in_coset(group, subgroup, g, x))
+
+  first = first_in_coset(group, subgroup, x)
+  in_own_coset(group, subgroup, g)
+  in_own_coset(group, subgroup, x)
+  cosets_agree(group, subgroup, x, first, x)
+  prove every h in subgroup { group.times(first, h) >= first } by {
+    cosets_agree(group, subgroup, x, first, group.times(first, h))
+  }
+
+  if is_in_coset(group, subgroup, g, x) {
+    cosets_agree(group, subgroup, g, x, first)
+    cosets_agree(group, subgroup, g, x, g)
+  }
+}
+
+// Counts the numbers below n that are in a list of different ones.
+pub proof fn count_members(list: [Int], n: Int) {
+  require list.all_distinct(p => p), every p in list { 0 <= p < n }
+  claim range_list(0, n).count(x => list.has(x)) == list.size
+
+  if list.last() is some(last) {
+    rest = list[..list.size - 1]
+    count_members(rest, n)
+    count_differs_at(range_list(0, n), last, x => list.has(x), x => rest.has(x))
+  }
+}
+
+proof fn coset_size(group: Group, subgroup: [Int], g: Int) {
+  require is_subgroup(group, subgroup), 0 <= g < group.operations().size
+
+  spec all = range_list(0, group.operations().size)
+  claim all.count(x => first_in_coset(group, subgroup, x) == g)
+    == if is_first(group, subgroup, g) { subgroup.size } else { 0 }
+
+  coset = subgroup.map(h => group.times(g, h))
+  prove every x in all {
+    (first_in_coset(group, subgroup, x) == g) == (is_first(group, subgroup, g) and coset.has(x))
+  } by {
+    first_is_shared(group, subgroup, g, x)
+  }
+
+  groups.coset_is_distinct(group, subgroup, g)
+  prove every h in subgroup { 0 <= group.times(g, h) < all.size } by {
+    groups.times_gives(group, g, h)
+  }
+
+  count_members(coset, all.size)
+  if is_first(group, subgroup, g) {
+    count_same(all, x => first_in_coset(group, subgroup, x) == g, x => coset.has(x))
+  }
+}
+
+// The number of cosets that begin below a position.
+pub spec fn cosets_before(group: Group, subgroup: [Int], end: Int) -> Int {
+  range_list(0, end).count(g => is_first(group, subgroup, g))
+}
+
+proof fn cosets_add_up(group: Group, subgroup: [Int], end: Int) {
+  require is_subgroup(group, subgroup), 0 <= end <= group.operations().size
+
+  spec all = range_list(0, group.operations().size)
+  claim all.count(x => first_in_coset(group, subgroup, x) < end)
+    == cosets_before(group, subgroup, end) * subgroup.size
+
+  decreases end
+
+  if end > 0 {
+    cosets_add_up(group, subgroup, end - 1)
+    coset_size(group, subgroup, end - 1)
+    prove all.count(x => first_in_coset(group, subgroup, x) < end)
+      == all.count(x => first_in_coset(group, subgroup, x) < end - 1)
+        + all.count(x => first_in_coset(group, subgroup, x) == end - 1)
+    prove cosets_before(group, subgroup, end)
+      == cosets_before(group, subgroup, end - 1) + Int(is_first(group, subgroup, end - 1))
+  } else {
+    prove every x in all { first_in_coset(group, subgroup, x) >= 0 } by {
+      first_is_shared(group, subgroup, 0, x)
+    }
+  }
+}
+
+pub proof fn lagrange(group: Group, subgroup: [Int]) {
+  require is_subgroup(group, subgroup)
+
+  spec order = group.operations().size
+  claim cosets_before(group, subgroup, order) * subgroup.size == order
+
+  cosets_add_up(group, subgroup, order)
+  prove every x in range_list(0, order) { first_in_coset(group, subgroup, x) < order } by {
+    first_is_shared(group, subgroup, 0, x)
+  }
+}
