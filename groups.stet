@@ -18,7 +18,11 @@ pub type Group { members: Members, products: Products }
 
 // Row i and column j hold the position of the operation that does j and then i. Making a group
 // has to find each of these anyway, and keeping them saves every atom from searching for them.
-type Products = [[u8; max_order]; max_order]
+type Products = [[Entry; max_order]; max_order]
+
+// A position in one byte. With the range in its type, an importer's proof that `expand` never
+// panics doesn't depend on what's in the table.
+type Entry = u8 where it < max_order
 
 // A list that doesn't use the heap.
 type Members { slots: [Operation; max_order], size: Size } where size <= max_order
@@ -53,7 +57,7 @@ pub fn Group.from_generators(generators: [Operation]) -> Group fails GroupProble
   }
 
   // Each operation in turn is composed with itself and the earlier ones, in both orders.
-  var products = [[u8(0); max_order]; max_order], done = 0
+  var products = [[Entry(0); max_order]; max_order], done = 0
   while done < members.size {
     invariant first_members(generators).is_prefix_of(members.list())
     invariant is_needed(members.list(), generators)
@@ -69,9 +73,9 @@ pub fn Group.from_generators(generators: [Operation]) -> Group fails GroupProble
       }
 
       proof product_is_needed(members.list(), generators, done, other)
-      products[done][other] = u8(members.include_product(done, other))
+      products[done][other] = Entry(members.include_product(done, other))
       proof product_is_needed(members.list(), generators, other, done)
-      products[other][done] = u8(members.include_product(other, done))
+      products[other][done] = Entry(members.include_product(other, done))
     }
 
     done += 1
@@ -107,7 +111,7 @@ pub fn Group.from_list(operations: [Operation]) -> Group fails GroupProblem {
     if members.include(operation) != at { fail :repeated(at) }
   }
 
-  var products = [[u8(0); max_order]; max_order]
+  var products = [[Entry(0); max_order]; max_order]
   for i, second in operations {
     invariant every a in 0..i {
       every b in 0..operations.size { is_entry(operations, products, a, b) }
@@ -121,10 +125,9 @@ pub fn Group.from_list(operations: [Operation]) -> Group fails GroupProblem {
       invariant every b in 0..j { is_entry(operations, products, i, b) }
 
       proof gap_is_first(operations, products, i, j)
-      proof algebra.compose_gives(second, first)
-      product = second.compose(first) catch _ { fail :not_closed(i, j) }
+      product = product_of(second, first) else fail :not_closed(i, j)
       position = operations.find(product) else fail :not_closed(i, j)
-      products[i][j] = u8(position)
+      products[i][j] = Entry(position)
     }
   }
 
@@ -200,11 +203,11 @@ fn Members.include(edit self, operation: Operation) -> Position fails GroupProbl
 fn Members.include_product(edit self, i: Position, j: Position) -> Position fails GroupProblem {
   proved require i < @size, j < @size
   claim if fails problem { problem is :too_many | :product_too_large }
-  claim if (old @slots[i]).compose(old @slots[j]) returns product {
-    fails == (with_member((old self).list(), product).size > max_order)
-      and if succeeds { @list()[result] == product }
-  } else {
-    fails
+  claim every product: Operation {
+    if gives(old @slots[i], old @slots[j], product) {
+      fails == (with_member((old self).list(), product).size > max_order)
+        and if succeeds { @list()[result] == product }
+    }
   }
 
   claim if succeeds {
@@ -213,9 +216,18 @@ fn Members.include_product(edit self, i: Position, j: Position) -> Position fail
       and @list() == with_member((old self).list(), @list()[result])
   }
 
-  proof algebra.compose_gives(@slots[i], @slots[j])
-  product = @slots[i].compose(@slots[j]) catch _ { fail :product_too_large }
-  @include(product)
+  @include(product_of(@slots[i], @slots[j]) else fail :product_too_large)
+}
+
+// Returns none if the product is too large.
+fn product_of(second: Operation, first: Operation) -> Operation? {
+  claim if result is some(product) { gives(second, first, product) }
+  claim every product: Operation {
+    if gives(second, first, product) { result == product }
+  }
+
+  proof algebra.compose_gives(second, first)
+  second.compose(first) catch _ { return none }
 }
 
 // The claims above are written in terms of these definitions, which are never compiled.

@@ -84,6 +84,7 @@ pub proof fn every_group_is_complete(group: Group, a: Operation, b: Operation) {
   claim if operations.has(a) { operations.has(a.inverse()) }
   claim if operations.has(a) and operations.has(b) { operations.has(a.compose(b)) }
 
+  algebra.compose_gives(a, b)
   groups.has_identity(group)
   if operations.has(a) { groups.has_each_inverse(group, a) }
   if operations.has(a) and operations.has(b) { groups.has_each_product(group, a, b) }

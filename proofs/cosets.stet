@@ -23,11 +23,10 @@ proof fn product_follows(group: Group, positions: [Int], seeds: [Int], i: Int, j
   a = positions[i]
   b = positions[j]
   groups.times_gives(group, a, b)
-  algebra.compose_gives(list[a], list[b])
   prove every other: Group {
     if has_each(other, group, seeds) { other.operations().has(list[group.times(a, b)]) }
   } by {
-    groups.has_each_product(other, list[a], list[b])
+    groups.has_this_product(other, list[a], list[b], list[group.times(a, b)])
   }
 }
 

@@ -151,11 +151,20 @@ pub proof fn has_identity(group: Group) {
 
 pub proof fn has_each_product(group: Group, a: Operation, b: Operation) {
   require group.operations().has(a), group.operations().has(b)
-  claim a.compose(b) returns product and gives(a, b, product) and group.operations().has(product)
+  claim any product in group.operations() { gives(a, b, product) }
 
-  algebra.compose_gives(a, b)
   if group.operations().find(a) is some(i) and group.operations().find(b) is some(j) {
     times_gives(group, i, j)
+  }
+}
+
+pub proof fn has_this_product(group: Group, a: Operation, b: Operation, product: Operation) {
+  require group.operations().has(a), group.operations().has(b), gives(a, b, product)
+  claim group.operations().has(product)
+
+  has_each_product(group, a, b)
+  if group.operations().first_where(found => gives(a, b, found)) is some(found) {
+    algebra.only_one_product(a, b, found, product)
   }
 }
 
@@ -216,19 +225,23 @@ proof fn generator_is_needed(list: [Operation], generators: [Operation], at: Int
 
 proof fn product_is_needed(list: [Operation], generators: [Operation], i: Int, j: Int) {
   require are_different(list), is_needed(list, generators), 0 <= i < list.size, 0 <= j < list.size
-  claim if list[i].compose(list[j]) returns product {
-    may_add(list, generators, product)
-  } else {
-    every other: Group { not has_all(other.operations(), generators) }
+  claim every product: Operation {
+    if gives(list[i], list[j], product) { may_add(list, generators, product) }
+  } by {
+    prove every other: Group {
+      if has_all(other.operations(), generators) { other.operations().has(product) }
+    } by {
+      has_this_product(other, list[i], list[j], product)
+    }
+
+    needed_fits(list, generators, product)
   }
 
-  prove every other: Group {
+  claim every other: Group {
     if has_all(other.operations(), generators) {
-      list[i].compose(list[j]) returns product and other.operations().has(product)
+      any product in other.operations() { gives(list[i], list[j], product) }
     }
   } by {
     has_each_product(other, list[i], list[j])
   }
-
-  if list[i].compose(list[j]) returns product { needed_fits(list, generators, product) }
 }
