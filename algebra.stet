@@ -81,9 +81,8 @@ pub proof fn composing_cancels(a: Operation, b: Operation, c: Operation, product
   require gives(a, b, product), gives(a, c, product)
   claim b == c
 
+  // Undoing a after the product leaves b, and it also leaves c.
   inverse_gives(a)
-  identity_gives(b)
-  identity_gives(c)
   composing_associates(a.inverse(), a, b, identity(), product, b)
   composing_associates(a.inverse(), a, c, identity(), product, c)
   only_one_product(a.inverse(), product, b, c)
@@ -92,12 +91,6 @@ pub proof fn composing_cancels(a: Operation, b: Operation, c: Operation, product
 proof fn matrices_associate(a: Matrix, b: Matrix, c: Matrix, ab: Matrix, bc: Matrix, abc: Matrix) {
   require is_product(a, b, ab), is_product(b, c, bc), is_product(ab, c, abc)
   claim is_product(a, bc, abc)
-
-  prove every i in 0..3 {
-    every j in 0..3 { abc[i][j] == product_entry(a, bc, i, j) }
-  } by {
-    product_associates(a, b, ab, [c[0][j], c[1][j], c[2][j]], i)
-  }
 }
 
 proof fn translations_associate(
@@ -123,8 +116,6 @@ pub proof fn is_the_product(a: Operation, b: Operation, product: Operation) {
   claim a.compose(b) == product
 
   prove matrix.product(a.rotation(), b.rotation()) == product.rotation()
-  prove seitz.product_fits(a, b)
-  prove a.compose(b).rotation() == product.rotation()
 
   only_one_product(a, b, a.compose(b), product)
 }

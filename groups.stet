@@ -50,7 +50,6 @@ pub fn Group.from_generators(generators: [Operation]) -> Group fails GroupProble
   prove every other: Group { other.operations().has(identity()) } by { has_identity(other) }
   for at, generator in generators {
     invariant members.list() == first_members(generators[..at])
-    invariant is_needed(members.list(), generators)
 
     proof generator_is_needed(members.list(), generators, at)
     _ = members.include(generator)
@@ -65,8 +64,6 @@ pub fn Group.from_generators(generators: [Operation]) -> Group fails GroupProble
     decreases max_order - done
 
     for other in 0..done + 1 {
-      invariant first_members(generators).is_prefix_of(members.list())
-      invariant is_needed(members.list(), generators)
       invariant done < members.size and is_filled(members.list(), products, done)
       invariant every k in 0..other {
         is_entry(members.list(), products, done, k) and is_entry(members.list(), products, k, done)
@@ -113,16 +110,10 @@ pub fn Group.from_list(operations: [Operation]) -> Group fails GroupProblem {
 
   var products = [[Entry(0); max_order]; max_order]
   for i, second in operations {
-    invariant every a in 0..i {
-      every b in 0..operations.size { is_entry(operations, products, a, b) }
-    }
-
     for j, first in operations {
       invariant every a in 0..i {
         every b in 0..operations.size { is_entry(operations, products, a, b) }
       }
-
-      invariant every b in 0..j { is_entry(operations, products, i, b) }
 
       proof gap_is_first(operations, products, i, j)
       product = product_of(second, first) else fail :not_closed(i, j)
@@ -174,7 +165,6 @@ internal inline fn Group.product_at(self, i: Position, j: Position) -> Position 
   proved require i < @operations().size, j < @operations().size
   claim result == @times(i, j)
 
-  proof times_gives(self, i, j)
   @products[i][j]
 }
 

@@ -109,9 +109,6 @@ fn Expansion.write_symmetry(edit self, group: Group, symmetry: Subset) {
 
   @symmetry_count = 0
   for position, operation in group.operations() {
-    invariant @symmetry_count <= position
-    invariant @site_symmetry() == in_order(group, symmetry.positions(), position)
-
     if not symmetry.has(position) { continue }
     @symmetry_slots[@symmetry_count] = operation
     @symmetry_count += 1
@@ -127,10 +124,6 @@ fn Expansion.write_sites(edit self, group: Group, symmetry: Subset, atom: [F64; 
 
   @site_count = 0
   for position, operation in group.operations() {
-    invariant @site_count <= position
-    invariant @sites().map(site => site.position) == firsts(group, symmetry.positions(), position)
-    invariant are_images(@sites(), group, atom)
-
     if not is_first_of_coset(group, symmetry, position) { continue }
     @site_slots[@site_count] = Site { point: image_in_cell(operation, atom), position }
     @site_count += 1

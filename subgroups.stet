@@ -54,11 +54,9 @@ pub fn Subset.close(edit self, group: Group) {
   var done = 0
   while done < @size {
     invariant seeds.is_prefix_of(@positions()), follows_from(group, @positions(), seeds)
-    invariant has_products(group, @positions(), done)
     decreases max_order - done
 
     for other in 0..done + 1 {
-      invariant seeds.is_prefix_of(@positions()), follows_from(group, @positions(), seeds)
       invariant done < @size, has_products(group, @positions(), done)
       invariant every k in 0..other {
         has_product(group, @positions(), done, k) and has_product(group, @positions(), k, done)

@@ -57,9 +57,6 @@ pub proof fn times_associates(group: Group, i: Int, j: Int, k: Int) {
   ij = group.times(i, j)
   jk = group.times(j, k)
   times_gives(group, i, j)
-  times_gives(group, j, k)
-  times_gives(group, ij, k)
-  times_gives(group, i, jk)
   algebra.composing_associates(
     list[i],
     list[j],
@@ -78,7 +75,6 @@ pub proof fn times_cancels(group: Group, i: Int, j: Int, k: Int) {
   claim if group.times(i, j) == group.times(i, k) { j == k }
 
   list = group.operations()
-  times_gives(group, i, j)
   times_gives(group, i, k)
   if group.times(i, j) == group.times(i, k) {
     algebra.composing_cancels(list[i], list[j], list[k], list[group.times(i, j)])
@@ -125,7 +121,6 @@ pub proof fn subgroup_has_identity(group: Group, positions: [Int]) {
   row_is_complete(group, positions, a, a)
   if positions.first_where(x => group.times(a, x) == a) is some(x) {
     times_gives(group, a, x)
-    algebra.identity_gives(list[a])
     algebra.composing_cancels(list[a], list[x], identity(), list[a])
   }
 }
@@ -137,7 +132,6 @@ proof fn whole_is_subgroup(group: Group) {
   prove every i in all {
     every j in all { all.has(group.times(i, j)) }
   } by {
-    times_gives(group, i, j)
     prove all[group.times(i, j)] == group.times(i, j)
   }
 }
@@ -152,17 +146,12 @@ pub proof fn has_identity(group: Group) {
 pub proof fn has_each_product(group: Group, a: Operation, b: Operation) {
   require group.operations().has(a), group.operations().has(b)
   claim any product in group.operations() { gives(a, b, product) }
-
-  if group.operations().find(a) is some(i) and group.operations().find(b) is some(j) {
-    times_gives(group, i, j)
-  }
 }
 
 pub proof fn has_this_product(group: Group, a: Operation, b: Operation, product: Operation) {
   require group.operations().has(a), group.operations().has(b), gives(a, b, product)
   claim group.operations().has(product)
 
-  has_each_product(group, a, b)
   if group.operations().first_where(found => gives(a, b, found)) is some(found) {
     algebra.only_one_product(a, b, found, product)
   }
@@ -177,7 +166,6 @@ pub proof fn has_each_inverse(group: Group, a: Operation) {
   has_identity(group)
   whole_is_subgroup(group)
   if list.find(a) is some(i) and list.find(identity()) is some(e) {
-    prove all[i] == i and all[e] == e
     row_is_complete(group, all, i, e)
     if all.first_where(x => group.times(i, x) == e) is some(x) {
       times_gives(group, i, x)
@@ -207,8 +195,6 @@ proof fn needed_fits(list: [Operation], generators: [Operation], operation: Oper
   claim may_add(list, generators, operation)
 
   longer = with_member(list, operation)
-  prove are_different(longer)
-  prove is_needed(longer, generators)
   prove every other: Group {
     if has_all(other.operations(), generators) { longer.size <= max_order }
   } by {

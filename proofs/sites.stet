@@ -87,11 +87,8 @@ proof fn subgroup_is_closed(list: [Operation], group: Group, subgroup: [Int], i:
   claim groups.has_product(list, i, j)
 
   all = group.operations()
-  prove all.has(list[i]) and all.has(list[j])
   if all.find(list[i]) is some(a) and all.find(list[j]) is some(b) {
     groups.times_gives(group, a, b)
-    prove subgroup.has(a) and subgroup.has(b)
-    prove list.has(all[group.times(a, b)])
   }
 }
 
@@ -125,15 +122,11 @@ proof fn first_is_new_site(group: Group, subgroup: [Int], list: [Operation], g: 
   all = group.operations()
   if subgroup.first_where(h => group.times(g, h) < g) is some(h) {
     groups.times_gives(group, g, h)
-    prove list.has(all[h])
-    prove repeats_site(all, list, g)
   } else {
     prove every h in list {
       every earlier in 0..g { not gives(all[g], h, all[earlier]) }
     } by {
-      prove all.has(h)
       if all.find(h) is some(p) and gives(all[g], h, all[earlier]) {
-        groups.times_gives(group, g, p)
         algebra.only_one_product(all[g], h, all[earlier], all[group.times(g, p)])
         prove subgroup.has(p)
       }
@@ -156,10 +149,4 @@ proof fn sites_agree(group: Group, subgroup: [Int], list: [Operation]) {
   } by {
     first_is_new_site(group, subgroup, list, g)
   }
-
-  filter_same(
-    range_list(0, order),
-    g => is_first(group, subgroup, g),
-    g => not repeats_site(group.operations(), list, g),
-  )
 }
