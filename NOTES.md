@@ -30,11 +30,6 @@ None.
 - If text has several faults, the first one in its syntax or numbers is reported before any in its matrix. A term's form is judged before its numbers, and their size before their value. A matrix with an entry over the limit is too large, whatever its determinant.
 - `apply` doesn't check its point. One coordinate that's NaN or infinite spoils all three of the result's.
 - A row is printed with its terms in the order x, y, z and then the translation, in lower case, without spaces or `*`, as in `-x+2y+5/6`.
-- A group has 1 to 192 different operations, whose positions count from 0. Two groups can be compared without regard to order.
-- A group from generators has the identity first, then the generators in their order, each once, and then the rest in an order that's always the same. It's refused if it would have more than 192 operations, or if a product is too large. Where both are so, either reason may be given.
-- A group from a list keeps its order, and adds nothing. It's refused for the first of these: it's empty, it has more than 192 entries, an operation repeats an earlier one (the lowest such position), or doing j and then i isn't in it (the lowest i, and then the lowest j). A product that's too large isn't in it.
-- An operation holds an atom if it moves it by no more than the tolerance along each axis, ignoring whole cells. Rounding may decide a distance that's within 0.000000001 of the tolerance.
-- An atom's site symmetry is the smallest group with all the operations that hold it, in the whole group's order.
-- Doing an operation of the site symmetry and then g gives the same site as g. Each site is the point's image under the first operation that gives it, and sites come in that order. The atom isn't shifted onto the special position.
-- A point may be any distance outside the cell. A site's coordinates are in [0, 1), and right to two billionths. One within a billionth of 1 is 0, and none is negative zero.
-- A point with a NaN or infinite coordinate is refused. Failing that, so is a tolerance that isn't from 0.000001 to 0.1 inclusive.
+- In a group from a list, the identity may be anywhere. The first site is always the image under position 0, so it needn't be the point itself.
+- A coordinate of the point that's within a billionth of 1 is only given as 0 in the answer. Operations are applied to its true value.
+- Groups and atoms have their own types of problem, so that a program that matches on every case of `Problem` still builds.

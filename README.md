@@ -1,6 +1,6 @@
 # seitz
 
-Parses, composes, inverts, reduces and prints crystallographic symmetry operations, such as `x-y,-y,z+1/2`. The arithmetic is exact: an operation is an integer matrix and a translation in twenty-fourths of a cell edge, each component of which is in [0, 24).
+Parses, composes, inverts, reduces and prints crystallographic symmetry operations, such as `x-y,-y,z+1/2`. It also makes space groups of them, and expands atoms to their sites in the cell. The arithmetic is exact: an operation is an integer matrix and a translation in twenty-fourths of a cell edge, each component of which is in [0, 24).
 
 Add the package to your program with `stet add PATH_TO_THIS_FOLDER crystal/seitz`.
 
@@ -43,7 +43,71 @@ An `Operation` is a plain value of 32 bytes. Two are `==` when they differ only 
 
 The times are the best that bench/main.stet measured on a Xeon with AVX2. If a matrix has an entry beyond ±6, composing takes about 35 ns, and inverting is slower too.
 
-demo/main.stet generates a space group in a fixed table, and expands an atom. Build it with `stet build demo/main.stet -o tmp/demo`, and run `tmp/demo` for quartz, or give it generators, as in `tmp/demo -x,y+1/2,-z+1/2 -x,-y,-z`.
+## From a space group to the contents of the cell
+```stet
+import crystal/seitz { Expansion, Group }
+
+fn main() {
+  // Magnesium's group. If a file lists all the operations, use Group.from_list.
+  generators = ["-x,-y,-z", "x-y,x,z+1/2", "y,x,-z"].map(text => seitz.parse(text))
+  group = Group.from_generators(generators)
+  Console.print("{group.operations().size} operations")  // 24 operations
+
+  // One record is reused for every atom, so expanding doesn't touch the heap.
+  var atom = Expansion.new()
+  for (name, point) in [("Mg", [0.3333, 0.6667, 0.25]), ("H", [0.0, 0.0, 0.0])] {
+    atom.expand(group, point, 0.001)
+    Console.print("{name}: {atom.sites().size} sites, symmetry of {atom.site_symmetry().size}")
+    for site in atom.sites() {
+      coordinates = site.point.map(n => n.to_fixed(4)).join(" ")
+      Console.print("  {coordinates} from {group.operations()[site.position]}")
+    }
+  }
+}
+```
+```text
+24 operations
+Mg: 2 sites, symmetry of 12
+  0.3333 0.6667 0.2500 from x,y,z
+  0.6667 0.3333 0.7500 from -x,-y,-z
+H: 2 sites, symmetry of 12
+  0.0000 0.0000 0.0000 from x,y,z
+  0.0000 0.0000 0.5000 from x-y,x,z+1/2
+```
+
+A `Group` has 1 to 192 different operations, closed under composing, whose positions count from 0. It's a plain value of 43 KB, since it keeps its table of products, so make it once and use it for every atom. An `Expansion` is a plain value of 12 KB.
+
+| Call | What it gives | Time, with 192 operations |
+|-|-|-:|
+| `Group.from_generators(operations)` | The identity, then each generator once in the order given, then the other products in an order that's always the same | 5 ms |
+| `Group.from_list(operations)` | Just those operations, in that order | 5 ms |
+| `group.operations()` | The operations in order | |
+| `group.position_of(operation)` | Its position, or none if it's absent | 110 ns |
+| `group.has_same_operations(other)` | Whether they have the same operations, in whatever order | |
+| `Expansion.new()` | An empty record | |
+| `atom.expand(group, point, tolerance)` | Overwrites the record with that atom | 3 µs |
+| `atom.sites()` | Each site's `point`, and the `position` of the first operation that gives it. Their number is the multiplicity | |
+| `atom.site_symmetry()` | The site symmetry's operations, in the whole group's order | |
+
+The point is in fractional coordinates, and may be any distance outside the cell. The tolerance is a fraction of a cell edge.
+- An operation *holds* the atom if it moves it by no more than the tolerance along each axis, ignoring whole cells. Rounding may decide a distance that's within 0.000000001 of the tolerance.
+- The *site symmetry* is the smallest group with all the operations that hold the atom, so it may have some that move it further.
+- Doing an operation of the site symmetry and then g gives the same site as g. Each site is the point's image under the first operation that gives it, and sites come in that order. The atom isn't shifted onto the exact special position.
+- Each coordinate of a site is in [0, 1), and is right to two billionths, ignoring whole cells. One within a billionth of 1 is given as 0, and none is negative zero.
+
+Making a group fails with a `GroupProblem`, and `expand` with an `AtomProblem`. A refusal leaves your records as they were. `from_list` and `expand` give the first of their problems here that applies, and `from_generators` may give either of its two if both do.
+
+| Problem | From | Why |
+|-|-|-|
+| `:empty` | `from_list` | The list is empty. |
+| `:too_many` | `from_list`, `from_generators` | The list has more than 192 entries, or the generators make more than 192 operations. |
+| `:repeated(at)` | `from_list` | That's the lowest position whose operation repeats an earlier one. |
+| `:not_closed(i, j)` | `from_list` | Doing j and then i isn't in the list, for the lowest i and then the lowest j. A product that's too large isn't in it. |
+| `:product_too_large` | `from_generators` | A product's matrix or its inverse has an entry beyond ±32,767. |
+| `:bad_point` | `expand` | A coordinate is NaN or infinite. |
+| `:bad_tolerance` | `expand` | It isn't from 0.000001 to 0.1 inclusive. |
+
+demo/main.stet lists a group's operations and the sites of quartz's atoms. Build it with `stet build demo/main.stet -o tmp/demo`, and run `tmp/demo` for quartz's own group, or give it generators, as in `tmp/demo -x,y+1/2,-z+1/2 -x,-y,-z`.
 
 ## What's accepted
 Text has three rows with commas between them. A row is a sum of terms in any order, such as `x`, `-Y`, `2z`, `2*z`, `1/2`, `0.25` and `3`. White space may stand around a term, a sign, a `*` or a `/`.
@@ -52,7 +116,7 @@ A coefficient either touches its letter, as in `3x`, or has a `*` between them, 
 
 That rule doesn't catch every serial number. A number before a sign is still a translation, so `2 -x,-y,z` is read as `-x,-y,z`. Take serial numbers and quotes off a line before you parse it.
 
-Only `parse`, `reduce` and `compose` can fail, each with a `Problem`:
+Of the calls on operations, only `parse`, `reduce` and `compose` can fail, each with a `Problem`:
 
 | Problem | Why |
 |-|-|
@@ -72,7 +136,15 @@ Only `parse`, `reduce` and `compose` can fail, each with a `Problem`:
 - Composing any operation with its inverse, in either order, succeeds and gives the identity with zero translation.
 - Parsing any operation's printed text succeeds, and gives the same operation.
 - Two operations are `==` exactly when their matrices and translations are.
-- `compose`, `inverse`, `reduce`, `translated` and `apply` never allocate or free memory. The compiler checks that in this package's own native build. To have it checked in your program, put `claim never allocates` and `claim never frees` on the function that calls them. It isn't checked for JavaScript builds.
+- Every group has 1 to 192 different operations, among them the identity, and each product and inverse of its operations.
+- `from_list` accepts exactly the lists that are such a group, and keeps their order. Otherwise it gives the first problem that applies, at the lowest positions.
+- `from_generators` gives the smallest group with all the generators, beginning with the identity and then each generator once, in order. It refuses them only if no group has them all.
+- `position_of` finds an operation exactly when the group has it, and `has_same_operations` is true exactly when each group has all of the other's.
+- `expand` refuses exactly the points and tolerances above, for the reason given there, and then leaves its record as it was.
+- An atom's multiplicity times the number of operations in its site symmetry is the number in the group, whatever rounding does.
+- The site symmetry is the smallest group with all the operations that were found to hold the atom, in the whole group's order. Finding them is only tested.
+- There's one site for each operation that doesn't give the same site as an earlier one, in order, with that operation's position. Its coordinates are in [0, 1), since the last step gives 0 for any that isn't.
+- `compose`, `inverse`, `reduce`, `translated` and `apply` never allocate or free memory, and nor does making, searching or comparing groups, or expanding an atom. The compiler checks that in this package's own native build. To have it checked in your program, put `claim never allocates` and `claim never frees` on the function that calls them. It isn't checked for JavaScript builds.
 - No call panics or runs forever, unless printing runs out of memory. So a program that says `must not panic` and `must terminate` can make any of them.
 
 The laws that involve several calls are in proved.stet, which your own proofs can't import. Both it and seitz.stet say `must be proved`, so no claim of the package can be left to tests. The proofs assume the claims of Stet's standard library. None of these rules rests on a check at run time.
@@ -82,5 +154,7 @@ The laws that involve several calls are in proved.stet, which your own proofs ca
 - That the limit on a matrix's entries is 32,767. The proofs take it from the same constant as the code.
 - That the printed form is the conventional one.
 - That the results of `apply`, which are floats, are only off by rounding.
+- Which operations hold an atom, that a site's coordinates are right to two billionths, that one near 1 is given as 0, and that none is negative zero.
+- Which of `:too_many` and `:product_too_large` is given for generators, and the order of the products that follow them.
 
-The tests compare the arithmetic with a plain model, and generate five known space groups. They also compare `parse` with a plain model of reading, in what it accepts and in where and why it refuses. That's done on every short run of pieces of the notation, on numbers at the limits, and on damaged text. test/importer.sh adds the package to a program that makes every call, and releases it.
+The tests compare the arithmetic with a plain model, and generate five known space groups. They also compare `parse` with a plain model of reading, in what it accepts and in where and why it refuses. That's done on every short run of pieces of the notation, on numbers at the limits, and on damaged text. Groups and sites are compared with a model in exact numbers, in shuffled groups, in settings with large entries, and at points on, near and far from special positions. test/importer.sh and test/groups_importer.sh add the package to programs that between them make every call, and release those.
