@@ -1,7 +1,7 @@
 # Notes
 
 ## Open questions
-None.
+1. What should centring give if the letter doesn't suit the group? `x,y,z`; `y,x,z` with `A` would give four operations that lack their product `y+1/2,x,z+1/2`. The ticket says that nothing else is added, and names no refusal for this, but rule 8 says that every group has its products. For now it's refused as `:not_closed`, after the ticket's two refusals. Adding the missing products would keep rule 8 too, but would silently give another lattice than the letter's.
 
 ## Rules that must always hold
 1. Every component of a translation is in [0, 24), whether it was parsed, composed, inverted or reduced.
@@ -13,8 +13,10 @@ None.
 7. A number that only white space parts from a letter is never read as its coefficient. The text is refused, wherever in it that occurs.
 8. Every group has the identity, and each product and inverse of its operations.
 9. An atom's multiplicity times the number of operations in its site symmetry is the number in the group, for every point and tolerance that's accepted.
-10. Making, searching and comparing groups, and expanding atoms, never allocate or free memory, and never crash.
+10. Making, centring, searching and comparing groups, and expanding atoms, never allocate or free memory, and never crash.
 11. A refusal leaves the caller's records as they were.
+12. Centring keeps every old operation at its position.
+13. Centring a centred group again with the same letter changes nothing.
 
 ## Other rules
 - A matrix and its inverse are limited to entries within ±32,767. So every operation has an inverse, but composing can fail.
@@ -32,4 +34,6 @@ None.
 - A row is printed with its terms in the order x, y, z and then the translation, in lower case, without spaces or `*`, as in `-x+2y+5/6`.
 - In a group from a list, the identity may be anywhere. The first site is always the image under position 0, so it needn't be the point itself.
 - A coordinate of the point that's within a billionth of 1 is only given as 0 in the answer. Operations are applied to its true value.
-- Groups and atoms have their own types of problem, so that a program that matches on every case of `Problem` still builds.
+- A centred group is the old operations, and then the old operations with each of the letter's vectors added in turn, without repeats.
+- A lattice letter is exactly one of P, A, B, C, I, R and F, in either case. Other text is refused as an unknown letter, and failing that, a result of over 192 operations as too many.
+- Groups, centring and atoms have their own types of problem, so that a program that matches on every case of `Problem` or `GroupProblem` still builds.
