@@ -3,7 +3,8 @@
 part proofs/groups
 
 import ./algebra { gives }
-import ./problem { GroupProblem }
+import ./lattice { centring_vectors }
+import ./problem { CentringProblem, GroupProblem }
 import ./seitz { Operation, identity }
 
 // No space group has more operations than this in its conventional cell.
@@ -123,6 +124,24 @@ pub fn Group.from_list(operations: [Operation]) -> Group fails GroupProblem {
   }
 
   Group { members, products }
+}
+
+// Returns the group with a lattice letter's centring, such as the C of C2/c. The old operations
+// come first, and then they come again with each of the letter's vectors added, without repeats.
+pub fn Group.centred(self, letter: Str) -> Group fails CentringProblem {
+  claim never allocates
+  claim never frees
+
+  vectors = centring_vectors(letter) else fail :unknown_letter
+  var members = copy @members
+  for vector in vectors {
+    for operation in @operations() {
+      _ = members.include(operation.translated(vector)) catch _ { fail :too_many }
+    }
+  }
+
+  // A rotation may turn a vector into one that the lattice lacks, and then this isn't a group.
+  Group.from_list(members.list()) catch _ { fail :not_closed }
 }
 
 pub inline fn Group.operations(self) -> [Operation] {

@@ -43,6 +43,20 @@ pub GroupProblem is Shown {
   }
 }
 
+// Why a group wasn't centred. `not_closed` means that the letter doesn't suit the group's
+// rotations, so the result would lack some of its products.
+pub type CentringProblem = unknown_letter | too_many | not_closed
+
+pub CentringProblem is Shown {
+  fn text(self) -> Text {
+    match self {
+      :unknown_letter => "the lattice letter must be one of P, A, B, C, I, R and F"
+      :too_many => "the centred group would have more than {max_order} operations"
+      :not_closed => "the lattice letter doesn't suit the group, so the result wouldn't be closed"
+    }
+  }
+}
+
 // Why an atom wasn't expanded.
 pub type AtomProblem = bad_point | bad_tolerance
 

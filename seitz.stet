@@ -48,6 +48,8 @@ pub type Position = groups.Position
 
 pub type GroupProblem = problem.GroupProblem
 
+pub type CentringProblem = problem.CentringProblem
+
 // A fixed record of one atom's sites and site symmetry, which can be reused for the next atom.
 pub type Expansion = sites.Expansion
 

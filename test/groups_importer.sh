@@ -1,7 +1,7 @@
 #!/bin/sh
 # Does for groups and sites what importer.sh does for operations. They're separate programs, so that
 # one still shows that a program with no use for groups builds. This one also runs the largest
-# inputs: a million generators, and 100,000 atoms in a group of 192.
+# inputs: a million generators, and centring and 100,000 atoms in a group of 192.
 set -eu
 
 package=$PWD
@@ -39,6 +39,13 @@ fn expand_all(group: Group) -> (Int, Int) {
   (atom.site_symmetry().size, atom.sites().size)
 }
 
+fn centred_size(group: Group, letter: Str) -> Int {
+  claim never allocates
+  claim never frees
+
+  group.centred(letter).operations().size
+}
+
 fn describe(edit group: Group, text: Str) -> Text {
   var generators = List.filled(1_000_000, seitz.identity())
   for word in text.words() { generators.push(seitz.parse(word)) }
@@ -52,6 +59,11 @@ fn main() {
     answer = describe(edit group, argument.utf8_lossy()) catch problem { "{problem}" }
     Console.print("{answer}, and the record has {group.operations().size}")
   }
+
+  for letter in ["F", "I", "F".repeat(1_000_000)] {
+    answer = centred_size(group, letter).text() catch problem { "{problem}" }
+    Console.print(answer)
+  }
 }
 END
 
@@ -63,10 +75,15 @@ done
 stet add "$package" crystal/seitz
 stet release
 
-out/main '-y,x,z z,x,y -x,-y,-z x,y+1/2,z+1/2' x+y,y,z x+32767y,y,z -x,-y,-z > answers
+rock_salt='-y,x,z z,x,y -x,-y,-z x,y+1/2,z+1/2'
+out/main "$rock_salt" x+y,y,z x+32767y,y,z -x,-y,-z "$rock_salt" > answers
 diff - answers <<'END'
 true (48, 4), and the record has 192
 there are more than 192 operations, and the record has 192
 a product's matrix or its inverse has an entry beyond ±32767, and the record has 192
 true (2, 1), and the record has 2
+true (48, 4), and the record has 192
+192
+the centred group would have more than 192 operations
+the lattice letter must be one of P, A, B, C, I, R and F
 END

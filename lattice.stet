@@ -1,0 +1,26 @@
+// The centring vectors that each lattice letter stands for.
+
+import ./matrix { Vector }
+
+// These are in twenty-fourths of a cell edge. Their order numbers a centred group's operations.
+const primitive: [Vector] = []
+const a_face: [Vector] = [[0, 12, 12]]
+const b_face: [Vector] = [[12, 0, 12]]
+const c_face: [Vector] = [[12, 12, 0]]
+const body: [Vector] = [[12, 12, 12]]
+const rhombohedral: [Vector] = [[16, 8, 8], [8, 16, 16]]
+const all_faces: [Vector] = [[0, 12, 12], [12, 0, 12], [12, 12, 0]]
+
+// Returns none if the text is anything but one lattice letter.
+pub fn centring_vectors(letter: Str) -> [Vector]? {
+  match letter {
+    "P" | "p" => primitive
+    "A" | "a" => a_face
+    "B" | "b" => b_face
+    "C" | "c" => c_face
+    "I" | "i" => body
+    "R" | "r" => rhombohedral
+    "F" | "f" => all_faces
+    else => none
+  }
+}

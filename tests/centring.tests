@@ -1,0 +1,110 @@
+import seitz { CentringProblem, Expansion, Group, parse }
+import ./samples { generated, listed, parsed }
+
+const monoclinic = "x,y,z -x,y,-z+1/2 -x,-y,-z x,-y,z+1/2"
+const cubic = "-y,x,z z,x,y -x,-y,-z"
+const rock_salt = "-y,x,z z,x,y -x,-y,-z x,y+1/2,z+1/2"
+
+fn expect_gains(list: Str, letter: Str, gained: Str) {
+  for text in [letter.upper_ascii(), letter.lower_ascii()] {
+    expect listed(list).centred(text).operations() == parsed(list) + parsed(gained)
+  }
+}
+
+test "C2/c is numbered as in the tables" {
+  expect_gains(
+    monoclinic,
+    "C",
+    "x+1/2,y+1/2,z -x+1/2,y+1/2,-z+1/2 -x+1/2,-y+1/2,-z x+1/2,-y+1/2,z+1/2",
+  )
+  expect_gains(monoclinic, "P", "")
+}
+
+test "a centred group expands atoms" {
+  var atom = Expansion.new()
+  atom.expand(listed(monoclinic).centred("C"), [0.0, 0.3, 0.25], 0.001)
+  expect atom.site_symmetry().size == 2
+  expect atom.sites().map(site => Int(site.position)) == [0, 2, 4, 6]
+  for k, point in [[0.0, 0.3, 0.25], [0.0, 0.7, 0.75], [0.5, 0.8, 0.25], [0.5, 0.2, 0.75]] {
+    for i in 0..3 { expect (atom.sites()[k].point[i] - point[i]).abs() < 1e-15 }
+  }
+}
+
+test "the identity alone gains the letter's vectors" {
+  expect_gains("x,y,z", "A", "x,y+1/2,z+1/2")
+  expect_gains("x,y,z", "B", "x+1/2,y,z+1/2")
+  expect_gains("x,y,z", "I", "x+1/2,y+1/2,z+1/2")
+  expect_gains("x,y,z", "F", "x,y+1/2,z+1/2 x+1/2,y,z+1/2 x+1/2,y+1/2,z")
+}
+
+test "each vector in turn is added to all of the operations" {
+  first = "x+2/3,y+1/3,z+1/3 -y+2/3,x-y+1/3,z+1/3 -x+y+2/3,-x+1/3,z+1/3"
+  second = "x+1/3,y+2/3,z+2/3 -y+1/3,x-y+2/3,z+2/3 -x+y+1/3,-x+2/3,z+2/3"
+  expect_gains("x,y,z -y,x-y,z -x+y,-x,z", "R", "{first} {second}")
+}
+
+test "the identity needn't be first" {
+  expect_gains("-x+1/2,-y,-z x,y,z", "I", "-x,-y+1/2,-z+1/2 x+1/2,y+1/2,z+1/2")
+}
+
+test "an operation that's already there is left out" {
+  expect_gains("x,y,z x+1/2,y+1/2,z", "C", "")
+  expect_gains("x,y,z x+1/2,y+1/2,z", "F", "x,y+1/2,z+1/2 x+1/2,y,z+1/2")
+}
+
+test "a centred group may have up to 192 operations" {
+  group = generated(cubic)
+  expect group.operations().size == 48
+  expect group.centred("I").operations().size == 96
+
+  faces = group.centred("F")
+  expect faces.operations().size == 192
+  expect faces.position_of(parse("x,y+1/2,z+1/2")) == 48
+  expect faces.position_of(parse("x+1/2,y,z+1/2")) == 96
+  expect faces.position_of(parse("x+1/2,y+1/2,z")) == 144
+  expect faces.has_same_operations(generated(rock_salt))
+  expect faces.centred("F").operations() == faces.operations()
+  expect faces.centred("I") fails :too_many
+}
+
+test "any other text is an unknown letter" {
+  group = generated(each("", rock_salt))
+  for text in ["H", "Fm-3m", " C", "", "C ", "C\n", "CC", "-C", "ı", "İ", "Ｃ"] {
+    expect group.centred(text) fails :unknown_letter
+  }
+}
+
+test "a letter that doesn't suit the group is refused" {
+  expect listed("x,y,z y,x,z").centred("A") fails :not_closed
+  expect generated(cubic).centred(each("A", "B", "C", "R")) fails :not_closed
+  expect generated("x-y,x,z").centred(each("C", "I", "R", "F")) fails :not_closed
+}
+
+test "a letter suits a group whose own translations supply what's missing" {
+  group = generated("-y,x,z x+1/2,y+1/2,z")
+  expect group.centred("A").has_same_operations(group.centred("F"))
+}
+
+test "too many is reported even if the letter doesn't suit the group either" {
+  expect generated(rock_salt).centred("R") fails :too_many
+
+  // Closing these 192 would take more, but the result itself isn't too many.
+  expect generated(cubic).centred("I").centred("C") fails :not_closed
+}
+
+fn centre(edit group: Group, letter: Str) { group = group.centred(letter) }
+
+test "a refused letter leaves the record as it was" {
+  before = generated(cubic).centred("I")
+  var group = copy before
+  expect centre(edit group, each("H", "F", "C")) fails _
+  expect group.operations() == before.operations()
+}
+
+test "centring's problems are worded for a user" {
+  expect "{CentringProblem.unknown_letter}"
+    == "the lattice letter must be one of P, A, B, C, I, R and F"
+  expect "{CentringProblem.too_many}" == "the centred group would have more than 192 operations"
+  expect "{CentringProblem.not_closed}"
+    == "the lattice letter doesn't suit the group, so the result wouldn't be closed"
+}
