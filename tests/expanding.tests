@@ -3,7 +3,9 @@
 import random { Rng }
 import seitz { Expansion, Group, Operation }
 import ../model { Model, Recipe }
-import ./group_model { apart, closure, exact, fault_in, holding, image, site_positions, unmoved }
+import ./group_model {
+  apart, centred, closure, exact, fault_in, holding, image, site_positions, unmoved,
+}
 import ./samples { parsed }
 
 const families = [
@@ -74,6 +76,32 @@ test "a damaged list is judged as the model says" (seed: Int, recipe: Recipe) {
 
   expect expected is none
   expect group.operations() == list
+}
+
+fn expect_model_centring(group: Group, letter: Str) {
+  expected = centred(models_of(group.operations()), letter) catch problem {
+    expect group.centred(letter) fails found and found == problem
+    return
+  }
+
+  once = group.centred(letter)
+  expect models_of(once.operations()) == expected
+  expect once.centred(letter).operations() == once.operations()
+}
+
+test "centring agrees with the model" (seed: Int, recipe: Recipe) {
+  set_time_limit(120s)
+  var rng = random.new(seed)
+  group = draw_group(edit rng, recipe)
+  for letter in "P A B C I R F".words() { expect_model_centring(group, letter) }
+}
+
+test "just the model's letters are known" (text: Text) {
+  expect_model_centring(Group.from_generators([]), text)
+}
+
+test "just the model's letters are known, of all the ASCII characters" {
+  expect_model_centring(Group.from_generators([]), "{Char(u8(each(0..128)))}")
 }
 
 fn draw_coordinate(edit rng: Rng, tolerance: F64) -> F64 {

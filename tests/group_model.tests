@@ -1,6 +1,6 @@
 // A slow, plain model of groups and sites, written from their rules. It calls none of the package's
 // code, and its coordinates are exact.
-import seitz { GroupProblem }
+import seitz { CentringProblem, GroupProblem }
 import ../model { Model, is_storable }
 
 pub const unmoved = Model { rotation: [[1, 0, 0], [0, 1, 0], [0, 0, 1]], translation: [0, 0, 0] }
@@ -36,6 +36,32 @@ pub fn fault_in(list: [Model]) -> GroupProblem? {
   }
 
   none
+}
+
+// The letter's vectors, in sixths of a cell edge.
+fn vectors_of(letter: Str) -> List<[Int; 3]> fails CentringProblem {
+  match letter.upper_ascii() {
+    "P" => []
+    "A" => [[0, 3, 3]]
+    "B" => [[3, 0, 3]]
+    "C" => [[3, 3, 0]]
+    "I" => [[3, 3, 3]]
+    "R" => [[4, 2, 2], [2, 4, 4]]
+    "F" => [[0, 3, 3], [3, 0, 3], [3, 3, 0]]
+    else => fail :unknown_letter
+  }
+}
+
+pub fn centred(group: [Model], letter: Str) -> List<Model> fails CentringProblem {
+  var list = copy group
+  for [x, y, z] in vectors_of(letter) {
+    shift = Model { ..unmoved, translation: [4 * x, 4 * y, 4 * z] }
+    for operation in group { list.push_unique(shift.after(operation)) }
+  }
+
+  if list.size > 192 { fail :too_many }
+  if fault_in(list) is not none { fail :not_closed }
+  list
 }
 
 // Coordinates are whole numbers, with this many to a cell edge.
