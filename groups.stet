@@ -1,9 +1,10 @@
 // Groups of symmetry operations, in fixed records.
 
-part proofs/groups
+part proofs/groups, proofs/centring
 
 import ./algebra { gives }
 import ./lattice { centring_vectors }
+import ./matrix { Vector }
 import ./problem { CentringProblem, GroupProblem }
 import ./seitz { Operation, identity }
 
@@ -129,13 +130,32 @@ pub fn Group.from_list(operations: [Operation]) -> Group fails GroupProblem {
 // Returns the group with a lattice letter's centring, such as the C of C2/c. The old operations
 // come first, and then they come again with each of the letter's vectors added, without repeats.
 pub fn Group.centred(self, letter: Str) -> Group fails CentringProblem {
+  claim if succeeds { @operations().is_prefix_of(result.operations()) }
+  claim if centring_vectors(letter) is some(vectors) {
+    if with_centring(@operations(), vectors).size > max_order {
+      fails :too_many
+    } else if not is_closed(with_centring(@operations(), vectors)) {
+      fails :not_closed
+    } else {
+      succeeds and result.operations() == with_centring(@operations(), vectors)
+    }
+  } else {
+    fails :unknown_letter
+  }
+
   claim never allocates
   claim never frees
 
   vectors = centring_vectors(letter) else fail :unknown_letter
   var members = copy @members
-  for vector in vectors {
-    for operation in @operations() {
+  for v, vector in vectors {
+    invariant members.list() == with_centring(@operations(), vectors[..v])
+
+    for at, operation in @operations() {
+      invariant members.list()
+        == with_shifted(with_centring(@operations(), vectors[..v]), @operations()[..at], vector)
+
+      proof centring_grows(@operations(), vectors, v, at)
       _ = members.include(operation.translated(vector)) catch _ { fail :too_many }
     }
   }
@@ -284,6 +304,21 @@ pub spec fn first_members(generators: [Operation]) -> [Operation] {
 
   last = generators.last() else return [identity()]
   with_member(first_members(generators[..generators.size - 1]), last)
+}
+
+// The operations, and then for each vector in turn, the new ones that adding it to them gives.
+pub spec fn with_centring(operations: [Operation], vectors: [Vector]) -> [Operation] {
+  claim operations.is_prefix_of(result)
+
+  last = vectors.last() else return operations
+  with_shifted(with_centring(operations, vectors[..vectors.size - 1]), operations, last)
+}
+
+pub spec fn with_shifted(list: [Operation], operations: [Operation], v: Vector) -> [Operation] {
+  claim list.is_prefix_of(result)
+
+  last = operations.last() else return list
+  with_member(with_shifted(list, operations[..operations.size - 1], v), last.translated(v))
 }
 
 pub spec fn with_member(list: [Operation], operation: Operation) -> [Operation] {
