@@ -3,7 +3,7 @@
 part proofs/groups, proofs/centring
 
 import ./algebra { gives }
-import ./lattice { centring_vectors }
+import ./lattice { centring_vectors, has_each_sum, is_sum }
 import ./matrix { Vector }
 import ./problem { CentringProblem, GroupProblem }
 import ./seitz { Operation, identity }

@@ -13,6 +13,8 @@ const all_faces: [Vector] = [[0, 12, 12], [12, 0, 12], [12, 12, 0]]
 
 // Returns none if the text is anything but one lattice letter.
 pub fn centring_vectors(letter: Str) -> [Vector]? {
+  claim if result is some(vectors) { has_each_sum(vectors) }
+
   match letter {
     "P" | "p" => primitive
     "A" | "a" => a_face
@@ -23,4 +25,17 @@ pub fn centring_vectors(letter: Str) -> [Vector]? {
     "F" | "f" => all_faces
     else => none
   }
+}
+
+// Whether any two of the vectors add up to one of them or to nothing, ignoring whole cells.
+pub spec fn has_each_sum(vectors: [Vector]) -> Bool {
+  every u in vectors {
+    every v in vectors {
+      is_sum(u, v, [0, 0, 0]) or any w in vectors { is_sum(u, v, w) }
+    }
+  }
+}
+
+pub spec fn is_sum(u: Vector, v: Vector, sum: Vector) -> Bool {
+  every i in 0..3 { (u[i] + v[i]).floor_mod(24) == sum[i] }
 }

@@ -5,6 +5,7 @@ must be proved
 
 import ./algebra { inverses_cancel, is_the_product, product_associates }
 import ./groups { Group }
+import ./lattice { centring_vectors }
 import ./matrix { Vector }
 import ./notation { is_bad_translation_at, is_parted_from_letter_at }
 import ./reader
@@ -88,6 +89,31 @@ pub proof fn every_group_is_complete(group: Group, a: Operation, b: Operation) {
   groups.has_identity(group)
   if operations.has(a) { groups.has_each_inverse(group, a) }
   if operations.has(a) and operations.has(b) { groups.has_each_product(group, a, b) }
+}
+
+// Centring a centred group with the same letter succeeds, and changes nothing.
+pub proof fn centring_again_changes_nothing(group: Group, letter: Str) {
+  claim if group.centred(letter) returns once {
+    once.centred(letter).operations() == once.operations()
+  }
+
+  if centring_vectors(letter) is some(vectors) {
+    groups.centring_settles(group.operations(), vectors)
+  }
+}
+
+// No symmetry is lost or made up: a centred group has just the old operations, and those that one
+// of the letter's vectors makes of them.
+pub proof fn centring_adds_just_the_vectors(group: Group, letter: Str, operation: Operation) {
+  spec before = group.operations()
+  claim if group.centred(letter) returns after and centring_vectors(letter) is some(vectors) {
+    after.operations().has(operation)
+      == (before.has(operation) or any vector in vectors {
+        any old_one in before { old_one.translated(vector) == operation }
+      })
+  }
+
+  if centring_vectors(letter) is some(vectors) { groups.centring_has(before, vectors, operation) }
 }
 
 // Coordinate i of the image of a point, all in twenty-fourths.

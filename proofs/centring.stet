@@ -31,3 +31,98 @@ proof fn more_vectors_give_more(operations: [Operation], vectors: [Vector], n: I
     more_vectors_give_more(operations, vectors[..vectors.size - 1], n)
   }
 }
+
+proof fn shifted_has(list: [Operation], operations: [Operation], v: Vector, wanted: Operation) {
+  claim with_shifted(list, operations, v).has(wanted)
+    == (list.has(wanted) or any operation in operations { operation.translated(v) == wanted })
+
+  if not operations.is_empty() {
+    shifted_has(list, operations[..operations.size - 1], v, wanted)
+  }
+}
+
+pub proof fn centring_has(operations: [Operation], vectors: [Vector], wanted: Operation) {
+  claim with_centring(operations, vectors).has(wanted)
+    == (operations.has(wanted) or any v in vectors {
+      any operation in operations { operation.translated(v) == wanted }
+    })
+
+  if vectors.last() is some(last) {
+    earlier = vectors[..vectors.size - 1]
+    centring_has(operations, earlier, wanted)
+    shifted_has(with_centring(operations, earlier), operations, last, wanted)
+  }
+}
+
+// Two of the vectors add up to a third or to nothing, so a second pass finds nothing new.
+pub proof fn centring_settles(operations: [Operation], vectors: [Vector]) {
+  spec once = with_centring(operations, vectors)
+
+  require has_each_sum(vectors)
+
+  claim with_centring(once, vectors) == once
+
+  prove every v in vectors {
+    every operation in once { once.has(operation.translated(v)) }
+  } by {
+    shift_stays_inside(operations, vectors, operation, v)
+  }
+
+  centring_adds_nothing(once, vectors)
+}
+
+proof fn shift_stays_inside(
+  operations: [Operation],
+  vectors: [Vector],
+  member: Operation,
+  v: Vector,
+) {
+  require has_each_sum(vectors), vectors.has(v), with_centring(operations, vectors).has(member)
+  claim with_centring(operations, vectors).has(member.translated(v))
+
+  centring_has(operations, vectors, member)
+  centring_has(operations, vectors, member.translated(v))
+  if vectors.first_where(u => operations.any(a => a.translated(u) == member)) is some(u)
+      and operations.first_where(a => a.translated(u) == member) is some(origin) {
+    if vectors.first_where(w => is_sum(u, v, w)) is some(w) {
+      shifts_add(origin, u, v, w)
+    } else {
+      shifts_add(origin, u, v, [0, 0, 0])
+      same_by_meaning(origin.translated([0, 0, 0]), origin)
+    }
+  }
+}
+
+proof fn shifts_add(operation: Operation, u: Vector, v: Vector, sum: Vector) {
+  require is_sum(u, v, sum)
+  claim operation.translated(u).translated(v) == operation.translated(sum)
+
+  same_by_meaning(operation.translated(u).translated(v), operation.translated(sum))
+}
+
+proof fn same_by_meaning(a: Operation, b: Operation) {
+  require a.rotation() == b.rotation(), every i in 0..3 { a.translation()[i] == b.translation()[i] }
+  claim a == b
+}
+
+proof fn centring_adds_nothing(list: [Operation], vectors: [Vector]) {
+  require every v in vectors {
+    every operation in list { list.has(operation.translated(v)) }
+  }
+
+  claim with_centring(list, vectors) == list
+
+  if vectors.last() is some(last) {
+    centring_adds_nothing(list, vectors[..vectors.size - 1])
+    shifting_adds_nothing(list, list, last)
+  }
+}
+
+proof fn shifting_adds_nothing(list: [Operation], operations: [Operation], v: Vector) {
+  require every operation in operations { list.has(operation.translated(v)) }
+  claim with_shifted(list, operations, v) == list
+
+  if not operations.is_empty() {
+    shifting_adds_nothing(list, operations[..operations.size - 1], v)
+  }
+}
