@@ -11,7 +11,6 @@ proof fn centring_grows(operations: [Operation], vectors: [Vector], v: Int, at: 
     <= with_centring(operations, vectors).size
 
   more_operations_give_more(start, operations, vectors[v], at + 1)
-  more_vectors_give_more(operations, vectors, v + 1)
 }
 
 proof fn more_operations_give_more(list: [Operation], operations: [Operation], v: Vector, n: Int) {
@@ -20,15 +19,6 @@ proof fn more_operations_give_more(list: [Operation], operations: [Operation], v
 
   if n < operations.size {
     more_operations_give_more(list, operations[..operations.size - 1], v, n)
-  }
-}
-
-proof fn more_vectors_give_more(operations: [Operation], vectors: [Vector], n: Int) {
-  require 0 <= n <= vectors.size
-  claim with_centring(operations, vectors[..n]).size <= with_centring(operations, vectors).size
-
-  if n < vectors.size {
-    more_vectors_give_more(operations, vectors[..vectors.size - 1], n)
   }
 }
 
@@ -81,10 +71,10 @@ proof fn shift_stays_inside(
   claim with_centring(operations, vectors).has(member.translated(v))
 
   centring_has(operations, vectors, member)
-  centring_has(operations, vectors, member.translated(v))
   if vectors.first_where(u => operations.any(a => a.translated(u) == member)) is some(u)
       and operations.first_where(a => a.translated(u) == member) is some(origin) {
     if vectors.first_where(w => is_sum(u, v, w)) is some(w) {
+      // Adding u and then v gives what w made of the same old operation.
       shifts_add(origin, u, v, w)
     } else {
       shifts_add(origin, u, v, [0, 0, 0])
