@@ -30,6 +30,7 @@ fn main() {
 
   generators = sample_generators()
   group = Group.from_generators(generators)
+  primitive = Group.from_generators(["-y,x,z", "z,x,y", "-x,-y,-z"].map(text => seitz.parse(text)))
 
   var table = copy operations, images = copy atoms, atom = Expansion.new()
   report = timing.run((edit bench) => {
@@ -100,6 +101,7 @@ fn main() {
       _ => Group.from_generators(generators).operations()[9],
     )
     bench.time("from_list, once", picks, _ => Group.from_list(group.operations()).operations()[9])
+    bench.time("centred, once", picks, _ => primitive.centred("F").operations()[99])
   })
 
   Console.print("Each row is {count} calls, so a microsecond here is a nanosecond for one call.")
