@@ -34,6 +34,4 @@
 - A row is printed with its terms in the order x, y, z and then the translation, in lower case, without spaces or `*`, as in `-x+2y+5/6`.
 - In a group from a list, the identity may be anywhere. The first site is always the image under position 0, so it needn't be the point itself.
 - A coordinate of the point that's within a billionth of 1 is only given as 0 in the answer. Operations are applied to its true value.
-- A centred group is the old operations, and then the old operations with each of the letter's vectors added in turn, without repeats.
-- A lattice letter is exactly one of P, A, B, C, I, R and F, in either case. Other text is refused as an unknown letter, and failing that, a result of over 192 operations as too many.
 - Groups, centring and atoms have their own types of problem, so that a program that matches on every case of `Problem` or `GroupProblem` still builds.

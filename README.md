@@ -1,6 +1,6 @@
 # seitz
 
-Parses, composes, inverts, reduces and prints crystallographic symmetry operations, such as `x-y,-y,z+1/2`. It also makes space groups of them, and expands atoms to their sites in the cell. The arithmetic is exact: an operation is an integer matrix and a translation in twenty-fourths of a cell edge, each component of which is in [0, 24).
+Parses, composes, inverts, reduces and prints crystallographic symmetry operations, such as `x-y,-y,z+1/2`. It also makes space groups of them, centres those by a lattice letter, and expands atoms to their sites in the cell. The arithmetic is exact: an operation is an integer matrix and a translation in twenty-fourths of a cell edge, each component of which is in [0, 24).
 
 Add the package to your program with `stet add PATH_TO_THIS_FOLDER crystal/seitz`.
 
@@ -81,6 +81,7 @@ A `Group` has 1 to 192 different operations, closed under composing, whose posit
 |-|-|-:|
 | `Group.from_generators(operations)` | The identity, then each generator once in the order given, then the other products in an order that's always the same | 5 ms |
 | `Group.from_list(operations)` | Just those operations, in that order | 5 ms |
+| `group.centred(letter)` | The group with a lattice letter's centring, as described [below](#centring-a-group) | 6 ms |
 | `group.operations()` | The operations in order | |
 | `group.position_of(operation)` | Its position, or none if it's absent | 110 ns |
 | `group.has_same_operations(other)` | Whether they have the same operations, in whatever order | |
@@ -108,6 +109,48 @@ Making a group fails with a `GroupProblem`, and `expand` with an `AtomProblem`. 
 | `:bad_tolerance` | `expand` | It isn't from 0.000001 to 0.1 inclusive. |
 
 demo/main.stet lists a group's operations and the sites of quartz's atoms. Build it with `stet build demo/main.stet -o tmp/demo`, and run `tmp/demo` for quartz's own group, or give it generators, as in `tmp/demo -x,y+1/2,-z+1/2 -x,-y,-z`.
+
+## Centring a group
+Tables often list a few operations, and leave the rest to a lattice letter, such as the C of C2/c.
+```stet
+import crystal/seitz { Group }
+
+fn main() {
+  listed = ["x,y,z", "-x,y,-z+1/2", "-x,-y,-z", "x,-y,z+1/2"].map(text => seitz.parse(text))
+  group = Group.from_list(listed).centred("C")
+  for position, operation in group.operations() { Console.print("{position}  {operation}") }
+}
+```
+```text
+0  x,y,z
+1  -x,y,-z+1/2
+2  -x,-y,-z
+3  x,-y,z+1/2
+4  x+1/2,y+1/2,z
+5  -x+1/2,y+1/2,-z+1/2
+6  -x+1/2,-y+1/2,-z
+7  x+1/2,-y+1/2,z+1/2
+```
+
+The old operations keep their positions. Then, for each of the letter's vectors in turn, come the old operations again with that vector added. One that's already there is left out, and nothing else is added. The letter may be in upper or lower case.
+
+| Letter | Vectors |
+|-|-|
+| P | none |
+| A | (0, 1/2, 1/2) |
+| B | (1/2, 0, 1/2) |
+| C | (1/2, 1/2, 0) |
+| I | (1/2, 1/2, 1/2) |
+| R | (2/3, 1/3, 1/3), (1/3, 2/3, 2/3) |
+| F | (0, 1/2, 1/2), (1/2, 0, 1/2), (1/2, 1/2, 0) |
+
+`centred` fails with a `CentringProblem`, the first here that applies.
+
+| Problem | Why |
+|-|-|
+| `:unknown_letter` | The text is anything but one of those letters, even a letter with spaces around it. |
+| `:too_many` | The result would have more than 192 operations. |
+| `:not_closed` | The letter doesn't suit the group's rotations, so the result wouldn't be a group. For example, `y,x,z` turns A's vector into B's, so `x,y,z`; `y,x,z` can't be centred by A. |
 
 ## What's accepted
 Text has three rows with commas between them. A row is a sum of terms in any order, such as `x`, `-Y`, `2z`, `2*z`, `1/2`, `0.25` and `3`. White space may stand around a term, a sign, a `*` or a `/`.
@@ -139,12 +182,14 @@ Of the calls on operations, only `parse`, `reduce` and `compose` can fail, each 
 - Every group has 1 to 192 different operations, among them the identity, and each product and inverse of its operations.
 - `from_list` accepts exactly the lists that are such a group, and keeps their order. Otherwise it gives the first problem that applies, at the lowest positions.
 - `from_generators` gives the smallest group with all the generators, beginning with the identity and then each generator once, in order. It refuses them only if no group has them all.
+- `centred` keeps every old operation at its position, and then gives just those that the letter's vectors make of them, in the order above. It refuses a known letter exactly when that list has more than 192 operations, or failing that isn't closed, and says which. Looking up the letter's vectors is only tested.
+- Centring a centred group again with the same letter succeeds, and changes nothing.
 - `position_of` finds an operation exactly when the group has it, and `has_same_operations` is true exactly when each group has all of the other's.
 - `expand` refuses exactly the points and tolerances above, for the reason given there, and then leaves its record as it was.
 - An atom's multiplicity times the number of operations in its site symmetry is the number in the group, whatever rounding does.
 - The site symmetry is the smallest group with all the operations that were found to hold the atom, in the whole group's order. Finding them is only tested.
 - There's one site for each operation that doesn't give the same site as an earlier one, in order, with that operation's position. Its coordinates are in [0, 1), since the last step gives 0 for any that isn't.
-- `compose`, `inverse`, `reduce`, `translated` and `apply` never allocate or free memory, and nor does making, searching or comparing groups, or expanding an atom. The compiler checks that in this package's own native build. To have it checked in your program, put `claim never allocates` and `claim never frees` on the function that calls them. It isn't checked for JavaScript builds.
+- `compose`, `inverse`, `reduce`, `translated` and `apply` never allocate or free memory, and nor does making, centring, searching or comparing groups, or expanding an atom. The compiler checks that in this package's own native build. To have it checked in your program, put `claim never allocates` and `claim never frees` on the function that calls them. It isn't checked for JavaScript builds.
 - No call panics or runs forever, unless printing runs out of memory. So a program that says `must not panic` and `must terminate` can make any of them.
 
 The laws that involve several calls are in proved.stet, which your own proofs can't import. Both it and seitz.stet say `must be proved`, so no claim of the package can be left to tests. The proofs assume the claims of Stet's standard library. None of these rules rests on a check at run time.
@@ -155,6 +200,7 @@ The laws that involve several calls are in proved.stet, which your own proofs ca
 - That the printed form is the conventional one.
 - That the results of `apply`, which are floats, are only off by rounding.
 - Which operations hold an atom, that a site's coordinates are right to two billionths, that one near 1 is given as 0, and that none is negative zero.
+- Which texts are lattice letters, and which vectors each stands for, in what order.
 - Which of `:too_many` and `:product_too_large` is given for generators, and the order of the products that follow them.
 
-The tests compare the arithmetic with a plain model, and generate five known space groups. They also compare `parse` with a plain model of reading, in what it accepts and in where and why it refuses. That's done on every short run of pieces of the notation, on numbers at the limits, and on damaged text. Groups and sites are compared with a model in exact numbers, in shuffled groups, in settings with large entries, and at points on, near and far from special positions. test/importer.sh and test/groups_importer.sh add the package to programs that between them make every call, and release those.
+The tests compare the arithmetic with a plain model, and generate five known space groups. They also compare `parse` with a plain model of reading, in what it accepts and in where and why it refuses. That's done on every short run of pieces of the notation, on numbers at the limits, and on damaged text. Groups, their centring and sites are compared with a model in exact numbers, in shuffled groups, in settings with large entries, and at points on, near and far from special positions. test/importer.sh and test/groups_importer.sh add the package to programs that between them make every call, and release those.
