@@ -134,6 +134,8 @@ fn main() {
 
 The old operations keep their positions. Then, for each of the letter's vectors in turn, come the old operations again with that vector added. One that's already there is left out, and nothing else is added. The letter may be in upper or lower case.
 
+The short list has to be a group by itself. Some aren't, such as Fdd2's, and `from_list` refuses them as `:not_closed`. `from_generators` accepts such a list, but doesn't number the added operations as the tables do. To keep the tables' numbers, add each vector to the list with `translated`, and give the whole list to `from_list`.
+
 | Letter | Vectors |
 |-|-|
 | P | none |
@@ -170,10 +172,12 @@ Of the calls on operations, only `parse`, `reduce` and `compose` can fail, each 
 | `:too_large` | The matrix or its inverse has an entry beyond ±32,767. This is the only way that `compose` fails. |
 
 ## What's proved
+These rules are proved for the code's own limits on a matrix's entries and a group's size. It's only tested that those limits are as high as 32,767 and 192.
+
 - Every operation has a determinant of 1 or -1, and each component of its translation is in [0, 24).
-- `reduce` accepts exactly the matrices that have such a determinant and are within the limit. It keeps the matrix, and drops only whole lattice translations, as does `translated`. If it refuses a determinant, it reports the true one.
-- `parse` accepts exactly the text that's written as above, whose numbers fit and whose translations are multiples of 1/24, and whose matrix `reduce` would accept. It gives that matrix and that translation, less whole lattice translations. notation.stet defines what text means, in exact numbers and without the reader's code.
-- Text is refused if it has a fraction or a decimal anywhere in it that isn't a multiple of 1/24. It's also refused if, anywhere in it, only white space parts a number from a letter that follows it. Both are proved apart from that definition, as a check on it.
+- `reduce` accepts exactly the matrices that have such a determinant and are within the limit on entries. It keeps the matrix, and drops only whole lattice translations, as does `translated`. If it refuses a determinant, it reports the true one.
+- `parse` accepts text exactly when it's written as above, its numbers fit, its translations are multiples of 1/24, and `reduce` would accept its matrix. It gives the operation that the text means, as notation.stet defines that.
+- Text is refused if any fraction or decimal in it isn't a multiple of 1/24, or if any number in it is followed by white space and then a letter.
 - `parse` blames the matrix only if nothing else is wrong with the text, and then gives the same problem as `reduce`.
 - `compose` gives the exact Seitz product whenever that's within the limit, and otherwise fails. The product moves a point whose coordinates are in twenty-fourths as the two operations do in turn, up to a lattice translation.
 - Composing any operation with its inverse, in either order, succeeds and gives the identity with zero translation.
@@ -181,22 +185,22 @@ Of the calls on operations, only `parse`, `reduce` and `compose` can fail, each 
 - Two operations are `==` exactly when their matrices and translations are.
 - Every group has 1 to 192 different operations, among them the identity, and each product and inverse of its operations.
 - `from_list` accepts exactly the lists that are such a group, and keeps their order. Otherwise it gives the first problem that applies, at the lowest positions.
-- `from_generators` gives the smallest group with all the generators, beginning with the identity and then each generator once, in order. It refuses them only if no group has them all.
-- `centred` keeps every old operation at its position, and then gives just those that the letter's vectors make of them, in the order above. It refuses a known letter exactly when that list has more than 192 operations, or failing that isn't closed, and says which. Looking up the letter's vectors is only tested.
+- `from_generators` gives the smallest group with all the generators, beginning with the identity and then each generator once, in order. It refuses them only if no group within the limits has them all.
+- `centred` keeps every old operation at its position, and then gives just those that the letter's vectors make of them, in the order above. It refuses a known letter exactly when the result would have too many operations or wouldn't be closed, and says which. Which letters it knows, and their vectors, are only tested.
 - Centring a centred group again with the same letter succeeds, and changes nothing.
 - `position_of` finds an operation exactly when the group has it, and `has_same_operations` is true exactly when each group has all of the other's.
 - `expand` refuses exactly the points and tolerances above, for the reason given there, and then leaves its record as it was.
 - An atom's multiplicity times the number of operations in its site symmetry is the number in the group, whatever rounding does.
-- The site symmetry is the smallest group with all the operations that were found to hold the atom, in the whole group's order. Finding them is only tested.
-- There's one site for each operation that doesn't give the same site as an earlier one, in order, with that operation's position. Its coordinates are in [0, 1), since the last step gives 0 for any that isn't.
+- The site symmetry is the smallest group with all the operations that were found to hold the atom, in the whole group's order. Finding them is only tested, and the multiplicity depends on that too.
+- Given that site symmetry, each site is listed once, in order, with the position of the first operation that gives it. That its coordinates are the right ones is only tested.
+- A site's coordinates are in [0, 1). That's checked on every call: one that's still outside after whole cells are dropped is given as 0.
 - `compose`, `inverse`, `reduce`, `translated` and `apply` never allocate or free memory, and nor does making, centring, searching or comparing groups, or expanding an atom. The compiler checks that in this package's own native build. To have it checked in your program, put `claim never allocates` and `claim never frees` on the function that calls them. It isn't checked for JavaScript builds.
 - No call panics or runs forever, unless printing runs out of memory. So a program that says `must not panic` and `must terminate` can make any of them.
 
-The laws that involve several calls are in proved.stet, which your own proofs can't import. Both it and seitz.stet say `must be proved`, so no claim of the package can be left to tests. The proofs assume the claims of Stet's standard library. None of these rules rests on a check at run time.
+The laws that involve several calls are in proved.stet, which your own proofs can't import. Both it and seitz.stet say `must be proved`, so no claim of the package can be left to tests. The proofs assume the claims of Stet's standard library.
 
 ## What's only tested
 - Which of `:bad_syntax`, `:bad_translation` and `:number_too_large` is reported, at which byte, and the wording of each problem.
-- That the limit on a matrix's entries is 32,767. The proofs take it from the same constant as the code.
 - That the printed form is the conventional one.
 - That the results of `apply`, which are floats, are only off by rounding.
 - Which operations hold an atom, that a site's coordinates are right to two billionths, that one near 1 is given as 0, and that none is negative zero.
