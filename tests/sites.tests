@@ -43,6 +43,23 @@ test "magnesium's rounded coordinates give two sites, and aren't shifted" {
   expect counts(expanded(group, [0.3333, 0.6667, 0.25], 0.00001)) == (4, 6)
 }
 
+test "an operation that moves the atom by just the tolerance holds it" {
+  group = generated(magnesium)
+  atom = expanded(group, each([0.333, 0.667, 0.25], [1.333, -0.333, 0.25]))
+  expect counts(atom) == (12, 2)
+  expect_sites(atom, [(0, [0.333, 0.667, 0.25]), (1, [0.667, 0.333, 0.75])])
+  expect counts(expanded(group, [0.667, 0.333, 0.75], 0.001)) == (12, 2)
+  expect counts(expanded(group, [0.33, 0.67, 0.25], 0.01)) == (12, 2)
+  expect counts(expanded(group, [0.333333, 0.666667, 0.25], 0.000001)) == (12, 2)
+  expect counts(expanded(group, [0.333, 0.667, 0.25], 0.000999998)) == (4, 6)
+}
+
+test "apatite's calcium has four sites, from three decimal places" {
+  group = generated("-x,-y,-z x-y,x,z+1/2")
+  expect group.operations().size == 12
+  expect counts(expanded(group, [0.333, 0.667, 0.001])) == (3, 4)
+}
+
 test "whole cells are ignored" {
   group = generated("-x,-y,-z")
   expect_sites(expanded(group, [0.9998, 0.5, -3.0]), [(0, [0.9998, 0.5, 0.0])])
