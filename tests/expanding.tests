@@ -4,7 +4,7 @@ import random { Rng }
 import seitz { Expansion, Group, Operation }
 import ../model { Model, Recipe }
 import ./group_model {
-  apart, centred, closure, exact, fault_in, holding, image, site_positions, unmoved,
+  apart, centred, closure, edge, exact, fault_in, holding, image, site_positions, unmoved,
 }
 import ./samples { parsed }
 
@@ -120,9 +120,9 @@ fn expect_model_sites(atom: Expansion, group: [Model], point: [F64; 3], toleranc
     expect site.point.all(n => n.copysign(1.0).bits() == n.bits() and 1.0 - n > 1e-9)
   }
 
-  // Rounding may decide a distance within a billionth of the tolerance, so there the model only
-  // gives the least and the most that the site symmetry can be.
-  least = closure(holding(group, place, exact(tolerance - 1e-9))) else panic("it's a subgroup")
+  // Rounding may decide a distance that's from half a billionth to a billionth over the tolerance,
+  // so there the model only gives the least and the most that the site symmetry can be.
+  least = closure(holding(group, place, exact(tolerance + 0.5e-9))) else panic("it's a subgroup")
   most = closure(holding(group, place, exact(tolerance + 1e-9))) else panic("it's a subgroup")
   symmetry = models_of(atom.site_symmetry())
   found = Set.of(symmetry)
@@ -141,6 +141,28 @@ test "expanding into one record agrees with the model" (seed: Int, recipe: Recip
     for i in 0..3 { point[i] = draw_coordinate(edit rng, tolerance) }
     atom.expand(group, point, tolerance)
     expect_model_sites(atom, models_of(group.operations()), point, tolerance)
+  }
+}
+
+test "a distance that's at or just over the tolerance is judged as the model says" (
+  seed: Int,
+  recipe: Recipe,
+) {
+  set_time_limit(120s)
+  var rng = random.new(seed), atom = Expansion.new()
+  group = draw_group(edit rng, recipe)
+  models = models_of(group.operations())
+  for _ in 0..20 {
+    reach = [0.00001, 0.001, 0.1][rng.below(3)]
+    var point = [0.0; 3]
+    for i in 0..3 { point[i] = draw_coordinate(edit rng, reach) }
+    place = [exact(point[0]), exact(point[1]), exact(point[2])]
+    distances = models.map(operation => F64(apart(image(operation, place), place)) / F64(edge))
+    excess = [0.0, 0.4999e-9, 1.0001e-9][rng.below(3)]
+    tolerances = distances.map(distance => distance - excess).filter(t => 0.000001 <= t <= 0.1)
+    tolerance = rng.choice(tolerances) else continue
+    atom.expand(group, point, tolerance)
+    expect_model_sites(atom, models, point, tolerance)
   }
 }
 

@@ -123,10 +123,10 @@ test "a coordinate that's given as 0 still moves the others by its true value" {
   expect (atom.sites()[1].point[0] - (0.75 - 32_767.0 * 5e-10)).abs() < 1e-10
 }
 
-test "an operation holds the atom up to the tolerance, along each axis" {
+test "an operation holds the atom up to half a billionth over the tolerance, along each axis" {
   group = generated("-x,-y,-z")
   tolerance = each(0.000001, 0.001, 0.1)
-  inside = (tolerance - 1.1e-9) / 2.0
+  inside = (tolerance + 0.5e-9) / 2.0
   var point = [inside, -inside, 0.5 + inside]
   expect counts(expanded(group, point, tolerance)) == (2, 1)
   point[each(0..3)] = each(-1.0, 1.0) * (tolerance + 1.1e-9) / 2.0
