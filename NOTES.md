@@ -17,6 +17,7 @@
 11. A refusal leaves the caller's records as they were.
 12. Centring keeps every old operation at its position.
 13. Centring a centred group again with the same letter changes nothing.
+14. An operation holds an atom if it moves it by no more than the tolerance plus half a billionth along each axis, and never does beyond the tolerance plus a billionth.
 
 ## Other rules
 - A matrix and its inverse are limited to entries within ±32,767. So every operation has an inverse, but composing can fail.

@@ -91,7 +91,7 @@ A `Group` has 1 to 192 different operations, closed under composing, whose posit
 | `atom.site_symmetry()` | The site symmetry's operations, in the whole group's order | |
 
 The point is in fractional coordinates, and may be any distance outside the cell. The tolerance is a fraction of a cell edge.
-- An operation *holds* the atom if it moves it by no more than the tolerance along each axis, ignoring whole cells. Rounding may decide a distance that's within 0.000000001 of the tolerance.
+- An operation *holds* the atom if it moves it by no more than the tolerance along each axis, ignoring whole cells. Rounding never decides a tie: an operation always holds the atom up to half a billionth over the tolerance, and never does beyond a billionth over.
 - The *site symmetry* is the smallest group with all the operations that hold the atom, so it may have some that move it further.
 - Doing an operation of the site symmetry and then g gives the same site as g. Each site is the point's image under the first operation that gives it, and sites come in that order. The atom isn't shifted onto the exact special position.
 - Each coordinate of a site is in [0, 1), and is right to two billionths, ignoring whole cells. One within a billionth of 1 is given as 0, and none is negative zero.

@@ -15,6 +15,11 @@ import ./subgroups { Subset, has_each, is_first, is_first_of_coset }
 pub const min_tolerance = 0.000001
 pub const max_tolerance = 0.1
 
+// An operation must hold an atom that it moves by up to half a billionth over the tolerance, and
+// mustn't beyond a billionth over. This is midway, and even with the largest entries, rounding
+// changes a distance by under 0.05 billionths.
+const allowance = 0.00000000075
+
 // A coordinate from here up to 1 is given as 0.
 const almost_one = 0.999999999
 
@@ -138,9 +143,8 @@ inline fn without_cells(point: [F64; 3]) -> [F64; 3] {
 
 inline fn holds(operation: Operation, atom: [F64; 3], tolerance: F64) -> Bool {
   [x, y, z] = operation.apply(atom)
-  distance(x, atom[0]) <= tolerance
-    and distance(y, atom[1]) <= tolerance
-    and distance(z, atom[2]) <= tolerance
+  limit = tolerance + allowance
+  distance(x, atom[0]) <= limit and distance(y, atom[1]) <= limit and distance(z, atom[2]) <= limit
 }
 
 // How far apart two coordinates are, ignoring whole cells.
