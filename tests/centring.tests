@@ -76,6 +76,7 @@ test "any other text is an unknown letter" {
 
 test "a letter that doesn't suit the group is refused" {
   expect listed("x,y,z y,x,z").centred("A") fails :not_closed
+  expect listed("x,y,z z,x,y y,z,x").centred("R") fails :not_closed
   expect generated(cubic).centred(each("A", "B", "C", "R")) fails :not_closed
   expect generated("x-y,x,z").centred(each("C", "I", "R", "F")) fails :not_closed
 }
@@ -83,6 +84,28 @@ test "a letter that doesn't suit the group is refused" {
 test "a letter suits a group whose own translations supply what's missing" {
   group = generated("-y,x,z x+1/2,y+1/2,z")
   expect group.centred("A").has_same_operations(group.centred("F"))
+}
+
+test "R3 in the reverse setting doesn't get a second centring" {
+  reverse_setting = generated("-y,x-y,z x+1/3,y+2/3,z+1/3")
+  expect reverse_setting.operations().size == 9
+  expect reverse_setting.centred("R") fails _
+  expect reverse_setting.centred("P").operations() == reverse_setting.operations()
+
+  obverse = generated("-y,x-y,z x+2/3,y+1/3,z+1/3")
+  expect obverse.centred("R").operations() == obverse.operations()
+}
+
+test "a letter has to have a group's own translations, unless it adds nothing" {
+  group = listed("x,y,z x+1/2,y+1/2,z")
+  expect group.centred(each("A", "I")) fails _
+  faces = group.centred("F")
+  expect faces.operations().size == 4
+  expect faces.centred("C").operations() == faces.operations()
+}
+
+test "not closed is reported even if the group is centred otherwise too" {
+  expect listed("x,y,z y,x,z x+1/2,y+1/2,z+1/2 y+1/2,x+1/2,z+1/2").centred("A") fails :not_closed
 }
 
 test "too many is reported even if the letter doesn't suit the group either" {
