@@ -11,6 +11,10 @@ pub spec fn gives(a: Operation, b: Operation, product: Operation) -> Bool {
   is_composition(a, b, product)
 }
 
+pub spec fn is_pure_translation(operation: Operation) -> Bool {
+  operation != identity() and operation.rotation() == identity().rotation()
+}
+
 pub proof fn compose_gives(a: Operation, b: Operation) {
   claim if a.compose(b) returns product { gives(a, b, product) }
   claim every product: Operation {

@@ -3,7 +3,7 @@
 
 must be proved
 
-import ./algebra { inverses_cancel, is_the_product, product_associates }
+import ./algebra { inverses_cancel, is_pure_translation, is_the_product, product_associates }
 import ./groups { Group }
 import ./lattice { centring_vectors }
 import ./matrix { Vector }
@@ -114,6 +114,17 @@ pub proof fn centring_adds_just_the_vectors(group: Group, letter: Str, operation
   }
 
   if centring_vectors(letter) is some(vectors) { groups.centring_has(before, vectors, operation) }
+}
+
+// No group gets a second centring: if a letter adds operations, the result's pure translations are
+// just that letter's vectors.
+pub proof fn centring_gives_the_letters_lattice(group: Group, letter: Str, shift: Vector) {
+  claim if group.centred(letter) returns after and centring_vectors(letter) is some(vectors) {
+    after.operations() == group.operations()
+      or vectors.has(shift) == any operation in after.operations() {
+        is_pure_translation(operation) and operation.translation() == shift
+      }
+  }
 }
 
 // Coordinate i of the image of a point, all in twenty-fourths.
