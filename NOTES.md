@@ -1,7 +1,7 @@
 # Notes
 
 ## Open questions
-1. What should centring give if the letter doesn't suit the group? `x,y,z`; `y,x,z` with `A` would give four operations that lack their product `y+1/2,x,z+1/2`. The ticket says that nothing else is added, and names no refusal for this, but rule 8 says that every group has its products. For now it's refused as `:not_closed`, after the ticket's two refusals. Adding the missing products would keep rule 8 too, but would silently give another lattice than the letter's.
+There are none.
 
 ## Rules that must always hold
 1. Every component of a translation is in [0, 24), whether it was parsed, composed, inverted or reduced.
@@ -18,6 +18,7 @@
 12. Centring keeps every old operation at its position.
 13. Centring a centred group again with the same letter changes nothing.
 14. An operation holds an atom if it moves it by no more than the tolerance plus half a billionth along each axis, and never does beyond the tolerance plus a billionth.
+15. Whenever a letter adds operations, the result's pure translations are just that letter's vectors.
 
 ## Other rules
 - A matrix and its inverse are limited to entries within ±32,767. So every operation has an inverse, but composing can fail.

@@ -153,6 +153,9 @@ The short list has to be a group by itself. Some aren't, such as Fdd2's, and `fr
 | `:unknown_letter` | The text is anything but one of those letters, even a letter with spaces around it. |
 | `:too_many` | The result would have more than 192 operations. |
 | `:not_closed` | The letter doesn't suit the group's rotations, so the result wouldn't be a group. For example, `y,x,z` turns A's vector into B's, so `x,y,z`; `y,x,z` can't be centred by A. |
+| `:centred_otherwise` | The letter would add operations, but the group has a pure translation that isn't one of the letter's vectors, so it would get a second centring. For example, R3 in the reverse setting has `x+1/3,y+2/3,z+1/3`, and can't be centred by R. A letter that adds nothing is always accepted. |
+
+A *pure translation* is an operation, other than the identity, whose matrix is the identity's.
 
 ## What's accepted
 Text has three rows with commas between them. A row is a sum of terms in any order, such as `x`, `-Y`, `2z`, `2*z`, `1/2`, `0.25` and `3`. White space may stand around a term, a sign, a `*` or a `/`.
@@ -186,7 +189,8 @@ These rules are proved for the code's own limits on a matrix's entries and a gro
 - Every group has 1 to 192 different operations, among them the identity, and each product and inverse of its operations.
 - `from_list` accepts exactly the lists that are such a group, and keeps their order. Otherwise it gives the first problem that applies, at the lowest positions.
 - `from_generators` gives the smallest group with all the generators, beginning with the identity and then each generator once, in order. It refuses them only if no group within the limits has them all.
-- `centred` keeps every old operation at its position, and then gives just those that the letter's vectors make of them, in the order above. It refuses a known letter exactly when the result would have too many operations or wouldn't be closed, and says which. Which letters it knows, and their vectors, are only tested.
+- `centred` keeps every old operation at its position, and then gives just those that the letter's vectors make of them, in the order above. It refuses a known letter exactly when the result would have too many operations or wouldn't be closed, or the group is centred otherwise, and says which. Which letters it knows, and their vectors, are only tested.
+- Whenever a letter adds operations, the result's pure translations are just that letter's vectors.
 - Centring a centred group again with the same letter succeeds, and changes nothing.
 - `position_of` finds an operation exactly when the group has it, and `has_same_operations` is true exactly when each group has all of the other's.
 - `expand` refuses exactly the points and tolerances above, for the reason given there, and then leaves its record as it was.

@@ -2,8 +2,8 @@
 
 part proofs/groups, proofs/centring
 
-import ./algebra { gives }
-import ./lattice { centring_vectors, has_each_sum, is_sum }
+import ./algebra { gives, is_pure_translation }
+import ./lattice { are_inside_cell, centring_vectors, has_each_sum, is_sum }
 import ./matrix { Vector }
 import ./problem { CentringProblem, GroupProblem }
 import ./seitz { Operation, identity }
@@ -136,6 +136,8 @@ pub fn Group.centred(self, letter: Str) -> Group fails CentringProblem {
       fails :too_many
     } else if not is_closed(with_centring(@operations(), vectors)) {
       fails :not_closed
+    } else if is_centred_otherwise(@operations(), vectors) {
+      fails :centred_otherwise
     } else {
       succeeds and result.operations() == with_centring(@operations(), vectors)
     }
@@ -161,7 +163,12 @@ pub fn Group.centred(self, letter: Str) -> Group fails CentringProblem {
   }
 
   // A rotation may turn a vector into one that the lattice lacks, and then this isn't a group.
-  Group.from_list(members.list()) catch _ { fail :not_closed }
+  group = Group.from_list(members.list()) catch _ { fail :not_closed }
+  if members.size > @members.size and has_other_translation(@operations(), vectors) {
+    fail :centred_otherwise
+  }
+
+  group
 }
 
 pub inline fn Group.operations(self) -> [Operation] {
@@ -248,6 +255,13 @@ fn Members.include_product(edit self, i: Position, j: Position) -> Position fail
   @include(product_of(@slots[i], @slots[j]) else fail :product_too_large)
 }
 
+// Whether one of the operations is a pure translation that isn't among the vectors.
+fn has_other_translation(operations: [Operation], vectors: [Vector]) -> Bool {
+  claim result == not has_only_translations(operations, vectors)
+
+  operations.any(each => each.is_pure_translation() and not vectors.has(each.translation()))
+}
+
 // Returns none if the product is too large.
 fn product_of(second: Operation, first: Operation) -> Operation? {
   claim if result is some(product) { gives(second, first, product) }
@@ -312,6 +326,18 @@ pub spec fn with_centring(operations: [Operation], vectors: [Vector]) -> [Operat
 
   last = vectors.last() else return operations
   with_shifted(with_centring(operations, vectors[..vectors.size - 1]), operations, last)
+}
+
+// Whether the vectors would add operations to a list that has some other pure translation.
+pub spec fn is_centred_otherwise(operations: [Operation], vectors: [Vector]) -> Bool {
+  with_centring(operations, vectors) != operations
+    and not has_only_translations(operations, vectors)
+}
+
+pub spec fn has_only_translations(operations: [Operation], vectors: [Vector]) -> Bool {
+  every operation in operations {
+    if is_pure_translation(operation) { vectors.has(operation.translation()) }
+  }
 }
 
 pub spec fn with_shifted(list: [Operation], operations: [Operation], v: Vector) -> [Operation] {

@@ -13,7 +13,7 @@ const all_faces: [Vector] = [[0, 12, 12], [12, 0, 12], [12, 12, 0]]
 
 // Returns none if the text is anything but one lattice letter.
 pub fn centring_vectors(letter: Str) -> [Vector]? {
-  claim if result is some(vectors) { has_each_sum(vectors) }
+  claim if result is some(vectors) { are_inside_cell(vectors) and has_each_sum(vectors) }
 
   match letter {
     "P" | "p" => primitive
@@ -24,6 +24,13 @@ pub fn centring_vectors(letter: Str) -> [Vector]? {
     "R" | "r" => rhombohedral
     "F" | "f" => all_faces
     else => none
+  }
+}
+
+// Whether each vector is reduced, and isn't zero.
+pub spec fn are_inside_cell(vectors: [Vector]) -> Bool {
+  every v in vectors {
+    v != [0, 0, 0] and every i in 0..3 { 0 <= v[i] < 24 }
   }
 }
 

@@ -44,8 +44,9 @@ pub GroupProblem is Shown {
 }
 
 // Why a group wasn't centred. `not_closed` means that the letter doesn't suit the group's
-// rotations, so the result would lack some of its products.
-pub type CentringProblem = unknown_letter | too_many | not_closed
+// rotations, so the result would lack some of its products. `centred_otherwise` means that the
+// letter would add operations to a group that has a pure translation other than its own vectors.
+pub type CentringProblem = unknown_letter | too_many | not_closed | centred_otherwise
 
 pub CentringProblem is Shown {
   fn text(self) -> Text {
@@ -53,6 +54,7 @@ pub CentringProblem is Shown {
       :unknown_letter => "the lattice letter must be one of P, A, B, C, I, R and F"
       :too_many => "the centred group would have more than {max_order} operations"
       :not_closed => "the lattice letter doesn't suit the group, so the result wouldn't be closed"
+      :centred_otherwise => "the group is already centred otherwise than by the lattice letter"
     }
   }
 }

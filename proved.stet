@@ -125,6 +125,13 @@ pub proof fn centring_gives_the_letters_lattice(group: Group, letter: Str, shift
         is_pure_translation(operation) and operation.translation() == shift
       }
   }
+
+  if group.centred(letter) returns after
+      and centring_vectors(letter) is some(vectors)
+      and after.operations() != group.operations() {
+    groups.has_identity(after)
+    groups.centring_translations(group.operations(), vectors, shift)
+  }
 }
 
 // Coordinate i of the image of a point, all in twenty-fourths.

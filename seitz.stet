@@ -9,6 +9,7 @@ must be proved
 must not panic
 must terminate
 
+import ./algebra
 import ./cells {
   Cells, are_small, is_reduced, rotation_in, small_inverse, small_product, translation_in,
 }
@@ -242,6 +243,12 @@ fn invert_large(operation: Operation) -> Operation {
   rotation = matrix.inverse(operation.rotation())
   turned = matrix.times(rotation, operation.translation())
   pack(rotation, [-turned[0], -turned[1], -turned[2]])
+}
+
+internal inline fn Operation.is_pure_translation(self) -> Bool {
+  claim result == algebra.is_pure_translation(self)
+
+  @rotation() == matrix.unit and @translation() != [0, 0, 0]
 }
 
 internal fn Operation.rows(self) -> [reader.Row; 3] {

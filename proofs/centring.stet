@@ -83,6 +83,55 @@ proof fn shift_stays_inside(
   }
 }
 
+// The pure translations of a centred list are just the vectors, if it had no others before.
+pub proof fn centring_translations(operations: [Operation], vectors: [Vector], shift: Vector) {
+  spec whole = with_centring(operations, vectors)
+
+  require are_inside_cell(vectors), has_each_sum(vectors)
+  require has_only_translations(operations, vectors),
+    with_centring(operations, vectors).has(identity())
+
+  claim vectors.has(shift) == any operation in whole {
+    is_pure_translation(operation) and operation.translation() == shift
+  }
+
+  prove every member in whole {
+    if is_pure_translation(member) { vectors.has(member.translation()) }
+  } by {
+    if is_pure_translation(member) { translation_is_a_vector(operations, vectors, member) }
+  }
+
+  if vectors.has(shift) {
+    shift_stays_inside(operations, vectors, identity(), shift)
+    prove identity().translated(shift).translation() == shift
+  }
+}
+
+proof fn translation_is_a_vector(operations: [Operation], vectors: [Vector], member: Operation) {
+  require are_inside_cell(vectors),
+    has_each_sum(vectors),
+    has_only_translations(operations, vectors)
+  require with_centring(operations, vectors).has(member), is_pure_translation(member)
+  claim vectors.has(member.translation())
+
+  centring_has(operations, vectors, member)
+  if vectors.first_where(v => operations.any(a => a.translated(v) == member)) is some(v)
+      and operations.first_where(a => a.translated(v) == member) is some(origin) {
+    if origin == identity() {
+      prove member.translation() == v
+    } else if vectors.first_where(w => is_sum(origin.translation(), v, w)) is some(w) {
+      prove member.translation() == w
+    } else {
+      prove origin.rotation() == identity().rotation()
+      prove is_pure_translation(origin)
+      prove vectors.has(origin.translation())
+      prove not any w in vectors { is_sum(origin.translation(), v, w) }
+      prove is_sum(origin.translation(), v, [0, 0, 0])
+      same_by_meaning(member, identity())
+    }
+  }
+}
+
 proof fn shifts_add(operation: Operation, u: Vector, v: Vector, sum: Vector) {
   require is_sum(u, v, sum)
   claim operation.translated(u).translated(v) == operation.translated(sum)

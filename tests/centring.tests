@@ -81,15 +81,16 @@ test "a letter that doesn't suit the group is refused" {
   expect generated("x-y,x,z").centred(each("C", "I", "R", "F")) fails :not_closed
 }
 
-test "a letter suits a group whose own translations supply what's missing" {
+test "a letter is refused even if the group's own translations supply what's missing" {
   group = generated("-y,x,z x+1/2,y+1/2,z")
-  expect group.centred("A").has_same_operations(group.centred("F"))
+  expect group.centred("A") fails :centred_otherwise
+  expect group.centred("F").operations().size == 16
 }
 
 test "R3 in the reverse setting doesn't get a second centring" {
   reverse_setting = generated("-y,x-y,z x+1/3,y+2/3,z+1/3")
   expect reverse_setting.operations().size == 9
-  expect reverse_setting.centred("R") fails _
+  expect reverse_setting.centred("R") fails :centred_otherwise
   expect reverse_setting.centred("P").operations() == reverse_setting.operations()
 
   obverse = generated("-y,x-y,z x+2/3,y+1/3,z+1/3")
@@ -98,7 +99,7 @@ test "R3 in the reverse setting doesn't get a second centring" {
 
 test "a letter has to have a group's own translations, unless it adds nothing" {
   group = listed("x,y,z x+1/2,y+1/2,z")
-  expect group.centred(each("A", "I")) fails _
+  expect group.centred(each("A", "I")) fails :centred_otherwise
   faces = group.centred("F")
   expect faces.operations().size == 4
   expect faces.centred("C").operations() == faces.operations()
@@ -124,10 +125,18 @@ test "a refused letter leaves the record as it was" {
   expect group.operations() == before.operations()
 }
 
+test "a second centring leaves the record as it was" {
+  var group = listed("x,y,z x+1/2,y+1/2,z")
+  expect centre(edit group, "I") fails :centred_otherwise
+  expect group.operations() == parsed("x,y,z x+1/2,y+1/2,z")
+}
+
 test "centring's problems are worded for a user" {
   expect "{CentringProblem.unknown_letter}"
     == "the lattice letter must be one of P, A, B, C, I, R and F"
   expect "{CentringProblem.too_many}" == "the centred group would have more than 192 operations"
   expect "{CentringProblem.not_closed}"
     == "the lattice letter doesn't suit the group, so the result wouldn't be closed"
+  expect "{CentringProblem.centred_otherwise}"
+    == "the group is already centred otherwise than by the lattice letter"
 }

@@ -38,6 +38,10 @@ pub fn fault_in(list: [Model]) -> GroupProblem? {
   none
 }
 
+pub fn pure_translations(list: [Model]) -> List<Model> {
+  list.filter(operation => operation.rotation == unmoved.rotation and operation != unmoved)
+}
+
 // The letter's vectors, in sixths of a cell edge.
 fn vectors_of(letter: Str) -> List<[Int; 3]> fails CentringProblem {
   match letter.upper_ascii() {
@@ -53,14 +57,19 @@ fn vectors_of(letter: Str) -> List<[Int; 3]> fails CentringProblem {
 }
 
 pub fn centred(group: [Model], letter: Str) -> List<Model> fails CentringProblem {
+  shifts =
+    vectors_of(letter).map(([x, y, z]) => Model { ..unmoved, translation: [4 * x, 4 * y, 4 * z] })
   var list = copy group
-  for [x, y, z] in vectors_of(letter) {
-    shift = Model { ..unmoved, translation: [4 * x, 4 * y, 4 * z] }
+  for shift in shifts {
     for operation in group { list.push_unique(shift.after(operation)) }
   }
 
   if list.size > 192 { fail :too_many }
   if fault_in(list) is not none { fail :not_closed }
+  if list.size > group.size and pure_translations(group).any(own => not shifts.has(own)) {
+    fail :centred_otherwise
+  }
+
   list
 }
 
