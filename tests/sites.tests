@@ -153,6 +153,32 @@ test "a refusal leaves the record as it was, and the next atom replaces all of i
   expect atom.site_symmetry() == group.operations()
 }
 
+fn faujasite() -> Group {
+  generated("-x+3/4,-y+1/4,z+1/2 z,x,y y+3/4,x+1/4,-z+1/2 -x,-y,-z").centred("F")
+}
+
+test "a tolerance that would merge faujasite's whole cell is refused" {
+  group = faujasite()
+  silicon = [0.9469, 0.1251, 0.0364]
+  expect counts(expanded(group, silicon, 0.07)) == (1, 192)
+  expect counts(expanded(group, silicon, 0.08)) == (2, 96)
+
+  var atom = expanded(group, [0.125, 0.125, 0.125], 0.1)
+  before = copy atom
+  expect atom.expand(group, silicon, 0.09) fails _
+  expect atom.expand(group, silicon, 0.1) fails _
+  expect atom.expand(group, silicon, 0.11) fails :bad_tolerance
+  expect counts(atom) == (24, 8)
+  expect atom.sites() == before.sites() and atom.site_symmetry() == before.site_symmetry()
+}
+
+test "a tolerance that a pure translation is within is refused" {
+  group = generated("x+1/24,y,z")
+  expect counts(expanded(group, [0.0, 0.0, 0.0], 0.04)) == (1, 24)
+  expect expanded(group, [0.0, 0.0, 0.0], 0.05) fails _
+  expect expanded(group, [0.0, F64.nan(), 0.0], 0.05) fails :bad_point
+}
+
 test "the tolerance's limits are accepted" {
   expect counts(expanded(generated("-x,-y,-z"), [0.0; 3], each(0.000001, 0.1))) == (2, 1)
 }
