@@ -6,7 +6,7 @@
 
 part proofs/sites
 
-import ./algebra { gives }
+import ./algebra { gives, is_pure_translation }
 import ./groups { Group, Position, has_all, is_closed, is_subgroup, max_order }
 import ./problem { AtomProblem }
 import ./seitz { Operation, identity }
@@ -32,6 +32,8 @@ pub type Expansion {
   symmetry_slots: [Operation; max_order],
   symmetry_count: Size,
 } where site_count <= max_order and symmetry_count <= max_order
+  // A pure translation moves every point, so no site has one in its symmetry.
+  claim not has_pure_translation(@symmetry_slots[..@symmetry_count])
 
 // Makes a record that has no sites and no operations, until an atom is expanded into it.
 pub fn Expansion.new() -> Expansion {
@@ -186,6 +188,10 @@ spec fn has_holders(list: [Operation], group: Group, atom: [F64; 3], tolerance: 
   every operation in group.operations() {
     if holds(operation, atom, tolerance) { list.has(operation) }
   }
+}
+
+spec fn has_pure_translation(list: [Operation]) -> Bool {
+  any operation in list { is_pure_translation(operation) }
 }
 
 // The positions of the operations that don't give the same site as an earlier one.
