@@ -19,6 +19,7 @@ There are none.
 13. Centring a centred group again with the same letter changes nothing.
 14. An operation holds an atom if it moves it by no more than the tolerance plus half a billionth along each axis, and never does beyond the tolerance plus a billionth.
 15. Whenever a letter adds operations, the result's pure translations are just that letter's vectors.
+16. No site symmetry has a pure translation.
 
 ## Other rules
 - A matrix and its inverse are limited to entries within ±32,767. So every operation has an inverse, but composing can fail.

@@ -56,7 +56,7 @@ fn main() {
   // One record is reused for every atom, so expanding doesn't touch the heap.
   var atom = Expansion.new()
   for (name, point) in [("Mg", [0.3333, 0.6667, 0.25]), ("H", [0.0, 0.0, 0.0])] {
-    atom.expand(group, point, 0.001)
+    atom.expand(group, point, 0.0002)  // The tolerance is twice the last decimal place.
     Console.print("{name}: {atom.sites().size} sites, symmetry of {atom.site_symmetry().size}")
     for site in atom.sites() {
       coordinates = site.point.map(n => n.to_fixed(4)).join(" ")
@@ -90,11 +90,15 @@ A `Group` has 1 to 192 different operations, closed under composing, whose posit
 | `atom.sites()` | Each site's `point`, and the `position` of the first operation that gives it. Their number is the multiplicity | |
 | `atom.site_symmetry()` | The site symmetry's operations, in the whole group's order | |
 
-The point is in fractional coordinates, and may be any distance outside the cell. The tolerance is a fraction of a cell edge.
+The point is in fractional coordinates, and may be any distance outside the cell.
 - An operation *holds* the atom if it moves it by no more than the tolerance along each axis, ignoring whole cells. Rounding never decides a tie: an operation always holds the atom up to half a billionth over the tolerance, and never does beyond a billionth over.
-- The *site symmetry* is the smallest group with all the operations that hold the atom, so it may have some that move it further.
+- The *site symmetry* is the smallest group with all the operations that hold the atom, so it may have some that move it further. It never has a *pure translation*, which is an operation, other than the identity, whose matrix is the identity's.
 - Doing an operation of the site symmetry and then g gives the same site as g. Each site is the point's image under the first operation that gives it, and sites come in that order. The atom isn't shifted onto the exact special position.
 - Each coordinate of a site is in [0, 1), and is right to two billionths, ignoring whole cells. One within a billionth of 1 is given as 0, and none is negative zero.
+
+**Choosing a tolerance.** It's a fraction of a cell edge, not ångströms. Twice the file's last decimal place is a good choice, such as 0.002 for coordinates like 0.333. The input can't show which tolerance is right, so a wrong one isn't always refused.
+- A large one can still merge different sites. Faujasite's silicon has 192 sites with 0.07, but gets 96 with 0.08, and is only refused as too coarse with 0.09.
+- An atom that's about the tolerance from a special position may get either multiplicity. On hexagonal axes, that can depend on which of its sites is given.
 
 Making a group fails with a `GroupProblem`, and `expand` with an `AtomProblem`. A refusal leaves your records as they were. `from_list` and `expand` give the first of their problems here that applies, and `from_generators` may give either of its two if both do.
 
@@ -107,6 +111,7 @@ Making a group fails with a `GroupProblem`, and `expand` with an `AtomProblem`. 
 | `:product_too_large` | `from_generators` | A product's matrix or its inverse has an entry beyond ±32,767. |
 | `:bad_point` | `expand` | A coordinate is NaN or infinite. |
 | `:bad_tolerance` | `expand` | It isn't from 0.000001 to 0.1 inclusive. |
+| `:too_coarse` | `expand` | The site symmetry would have a pure translation, so the tolerance is too coarse for this atom. |
 
 demo/main.stet lists a group's operations and the sites of quartz's atoms. Build it with `stet build demo/main.stet -o tmp/demo`, and run `tmp/demo` for quartz's own group, or give it generators, as in `tmp/demo -x,y+1/2,-z+1/2 -x,-y,-z`.
 
@@ -155,8 +160,6 @@ The short list has to be a group by itself. Some aren't, such as Fdd2's, and `fr
 | `:not_closed` | The letter doesn't suit the group's rotations, so the result wouldn't be a group. For example, `y,x,z` turns A's vector into B's, so `x,y,z`; `y,x,z` can't be centred by A. |
 | `:centred_otherwise` | The letter would add operations, but the group has a pure translation that isn't one of the letter's vectors, so it would get a second centring. For example, R3 in the reverse setting has `x+1/3,y+2/3,z+1/3`, and can't be centred by R. A letter that adds nothing is always accepted. |
 
-A *pure translation* is an operation, other than the identity, whose matrix is the identity's.
-
 ## What's accepted
 Text has three rows with commas between them. A row is a sum of terms in any order, such as `x`, `-Y`, `2z`, `2*z`, `1/2`, `0.25` and `3`. White space may stand around a term, a sign, a `*` or a `/`.
 
@@ -193,7 +196,8 @@ These rules are proved for the code's own limits on a matrix's entries and a gro
 - Whenever a letter adds operations, the result's pure translations are just that letter's vectors.
 - Centring a centred group again with the same letter succeeds, and changes nothing.
 - `position_of` finds an operation exactly when the group has it, and `has_same_operations` is true exactly when each group has all of the other's.
-- `expand` refuses exactly the points and tolerances above, for the reason given there, and then leaves its record as it was.
+- `expand` refuses exactly the points and tolerances above, for the reason given there, and then leaves its record as it was. Whether a tolerance is too coarse is judged from the operations that were found to hold the atom, and finding them is only tested.
+- No site symmetry has a pure translation.
 - An atom's multiplicity times the number of operations in its site symmetry is the number in the group, whatever rounding does.
 - The site symmetry is the smallest group with all the operations that were found to hold the atom, in the whole group's order. Finding them is only tested, and the multiplicity depends on that too.
 - Given that site symmetry, each site is listed once, in order, with the position of the first operation that gives it. That its coordinates are the right ones is only tested.

@@ -206,6 +206,14 @@ pub fn Group.has_same_operations(self, other: Group) -> Bool {
     and @operations().all(operation => other.operations().has(operation))
 }
 
+// This reads the slot, so that an importer's proof that `expand` never panics needn't know that the
+// position is in the group.
+internal inline fn Group.operation_at(self, position: Position) -> Operation {
+  claim if position < @operations().size { result == @operations()[position] }
+
+  @members.slots[position]
+}
+
 // The position of the operation that does the one at j and then the one at i.
 internal inline fn Group.product_at(self, i: Position, j: Position) -> Position {
   proved require i < @operations().size, j < @operations().size

@@ -59,14 +59,16 @@ pub CentringProblem is Shown {
   }
 }
 
-// Why an atom wasn't expanded.
-pub type AtomProblem = bad_point | bad_tolerance
+// Why an atom wasn't expanded. `too_coarse` means that its site symmetry would have a pure
+// translation, which would merge sites that are nowhere near each other.
+pub type AtomProblem = bad_point | bad_tolerance | too_coarse
 
 pub AtomProblem is Shown {
   fn text(self) -> Text {
     match self {
       :bad_point => "the point has a coordinate that's NaN or infinite"
       :bad_tolerance => "the tolerance must be from {min_tolerance.to_fixed(6)} to {max_tolerance}"
+      :too_coarse => "the tolerance is too coarse for this atom, and would merge different sites"
     }
   }
 }

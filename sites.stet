@@ -61,7 +61,7 @@ pub fn Expansion.expand(edit self, group: Group, point: [F64; 3], tolerance: F64
   claim if any coordinate in point { not coordinate.is_finite() } {
     fails :bad_point
   } else if 0.000001 <= tolerance <= 0.1 {
-    succeeds
+    succeeds or (fails :too_coarse and is_too_coarse(group, without_cells(point), tolerance))
   } else {
     fails :bad_tolerance
   }
@@ -87,6 +87,10 @@ pub fn Expansion.expand(edit self, group: Group, point: [F64; 3], tolerance: F64
   if not (min_tolerance <= tolerance <= max_tolerance) { fail :bad_tolerance }
   atom = without_cells(point)
   symmetry = symmetry_at(group, atom, tolerance)
+  if symmetry.positions().any(position => group.operation_at(position).is_pure_translation()) {
+    fail :too_coarse
+  }
+
   @write_symmetry(group, symmetry)
   @write_sites(group, symmetry, atom)
   proof symmetry_agrees(group, symmetry.positions(), @site_symmetry(), atom, tolerance)
@@ -112,6 +116,10 @@ fn symmetry_at(group: Group, atom: [F64; 3], tolerance: F64) -> Subset {
 }
 
 fn Expansion.write_symmetry(edit self, group: Group, symmetry: Subset) {
+  proved require every position, operation in group.operations() {
+    if symmetry.positions().has(position) { not is_pure_translation(operation) }
+  }
+
   claim @site_symmetry() == in_order(group, symmetry.positions(), group.operations().size)
 
   @symmetry_count = 0
@@ -187,6 +195,17 @@ spec fn is_site_symmetry(list: [Operation], group: Group, atom: [F64; 3], tolera
 spec fn has_holders(list: [Operation], group: Group, atom: [F64; 3], tolerance: F64) -> Bool {
   every operation in group.operations() {
     if holds(operation, atom, tolerance) { list.has(operation) }
+  }
+}
+
+// Whether some pure translation is in every group with all the operations that hold the atom.
+spec fn is_too_coarse(group: Group, atom: [F64; 3], tolerance: F64) -> Bool {
+  any operation in group.operations() {
+    is_pure_translation(operation) and every other: Group {
+      if has_holders(other.operations(), group, atom, tolerance) {
+        other.operations().has(operation)
+      }
+    }
   }
 }
 

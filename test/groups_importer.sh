@@ -76,12 +76,13 @@ stet add "$package" crystal/seitz
 stet release
 
 rock_salt='-y,x,z z,x,y -x,-y,-z x,y+1/2,z+1/2'
-out/main "$rock_salt" x+y,y,z x+32767y,y,z -x,-y,-z "$rock_salt" > answers
+out/main "$rock_salt" x+y,y,z x+32767y,y,z -x,-y,-z x+1/24,y,z "$rock_salt" > answers
 diff - answers <<'END'
 true (48, 4), and the record has 192
 there are more than 192 operations, and the record has 192
 a product's matrix or its inverse has an entry beyond ±32767, and the record has 192
 true (2, 1), and the record has 2
+the tolerance is too coarse for this atom, and would merge different sites, and the record has 24
 true (48, 4), and the record has 192
 192
 the centred group would have more than 192 operations

@@ -165,8 +165,8 @@ test "a tolerance that would merge faujasite's whole cell is refused" {
 
   var atom = expanded(group, [0.125, 0.125, 0.125], 0.1)
   before = copy atom
-  expect atom.expand(group, silicon, 0.09) fails _
-  expect atom.expand(group, silicon, 0.1) fails _
+  expect atom.expand(group, silicon, 0.09) fails :too_coarse
+  expect atom.expand(group, silicon, 0.1) fails :too_coarse
   expect atom.expand(group, silicon, 0.11) fails :bad_tolerance
   expect counts(atom) == (24, 8)
   expect atom.sites() == before.sites() and atom.site_symmetry() == before.site_symmetry()
@@ -175,7 +175,7 @@ test "a tolerance that would merge faujasite's whole cell is refused" {
 test "a tolerance that a pure translation is within is refused" {
   group = generated("x+1/24,y,z")
   expect counts(expanded(group, [0.0, 0.0, 0.0], 0.04)) == (1, 24)
-  expect expanded(group, [0.0, 0.0, 0.0], 0.05) fails _
+  expect expanded(group, [0.0, 0.0, 0.0], 0.05) fails :too_coarse
   expect expanded(group, [0.0, F64.nan(), 0.0], 0.05) fails :bad_point
 }
 
@@ -188,4 +188,6 @@ test "a new record is empty" { expect counts(Expansion.new()) == (0, 0) }
 test "an atom's problems are worded for a user" {
   expect "{AtomProblem.bad_point}" == "the point has a coordinate that's NaN or infinite"
   expect "{AtomProblem.bad_tolerance}" == "the tolerance must be from 0.000001 to 0.1"
+  expect "{AtomProblem.too_coarse}"
+    == "the tolerance is too coarse for this atom, and would merge different sites"
 }
