@@ -20,6 +20,7 @@ There are none.
 14. An operation holds an atom if it moves it by no more than the tolerance plus half a billionth along each axis, and never does beyond the tolerance plus a billionth.
 15. Whenever a letter adds operations, the result's pure translations are just that letter's vectors.
 16. No site symmetry has a pure translation.
+17. A list that's a group gets the same operations, in the same order, whether the letter comes with it or afterwards.
 
 ## Other rules
 - A matrix and its inverse are limited to entries within ±32,767. So every operation has an inverse, but composing can fail.
@@ -37,4 +38,6 @@ There are none.
 - A row is printed with its terms in the order x, y, z and then the translation, in lower case, without spaces or `*`, as in `-x+2y+5/6`.
 - In a group from a list, the identity may be anywhere. The first site is always the image under position 0, so it needn't be the point itself.
 - A coordinate of the point that's within a billionth of 1 is only given as 0 in the answer. Operations are applied to its true value.
-- Groups, centring and atoms have their own types of problem, so that a program that matches on every case of `Problem` or `GroupProblem` still builds.
+- A short list's repeats count towards its whole list's 192 entries, so it may be refused as too many before it's refused for a repeat.
+- A short list needn't have the identity, if centring adds it.
+- Operations, making a group, centring one and atoms each have their own type of problem. A list that's given with a letter fails with a `GroupProblem`, as other lists do.
