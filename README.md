@@ -81,6 +81,7 @@ A `Group` has 1 to 192 different operations, closed under composing, whose posit
 |-|-|-:|
 | `Group.from_generators(operations)` | The identity, then each generator once in the order given, then the other products in an order that's always the same | 5 ms |
 | `Group.from_list(operations)` | Just those operations, in that order | 5 ms |
+| `Group.from_short_list(operations, letter)` | Those operations and then a lattice letter's centring, as described [below](#a-short-list-and-its-letter) | 6 ms |
 | `group.centred(letter)` | The group with a lattice letter's centring, as described [below](#centring-a-group) | 6 ms |
 | `group.operations()` | The operations in order | |
 | `group.position_of(operation)` | Its position, or none if it's absent | 110 ns |
@@ -139,8 +140,6 @@ fn main() {
 
 The old operations keep their positions. Then, for each of the letter's vectors in turn, come the old operations again with that vector added. One that's already there is left out, and nothing else is added. The letter may be in upper or lower case.
 
-The short list has to be a group by itself. Some aren't, such as Fdd2's, and `from_list` refuses them as `:not_closed`. `from_generators` accepts such a list, but doesn't number the added operations as the tables do. To keep the tables' numbers, add each vector to the list with `translated`, and give the whole list to `from_list`.
-
 | Letter | Vectors |
 |-|-|
 | P | none |
@@ -159,6 +158,29 @@ The short list has to be a group by itself. Some aren't, such as Fdd2's, and `fr
 | `:too_many` | The result would have more than 192 operations. |
 | `:not_closed` | The letter doesn't suit the group's rotations, so the result wouldn't be a group. For example, `y,x,z` turns A's vector into B's, so `x,y,z`; `y,x,z` can't be centred by A. |
 | `:centred_otherwise` | The letter would add operations, but the group has a pure translation that isn't one of the letter's vectors, so it would get a second centring. For example, R3 in the reverse setting has `x+1/3,y+2/3,z+1/3`, and can't be centred by R. A letter that adds nothing is always accepted. |
+
+### A short list and its letter
+Some tables' short lists, such as Fdd2's, aren't groups until they're centred. So give the list and the letter together.
+```stet
+import crystal/seitz { Group }
+
+fn main() {
+  texts = ["x,y,z", "-x,-y,z", "x+1/4,-y+1/4,z+1/4", "-x+1/4,y+1/4,z+1/4"]
+  group = Group.from_short_list(texts.map(text => seitz.parse(text)), "F")
+  Console.print("{group.operations().size} operations")  // 16 operations
+  Console.print("{group.operations()[4]}")  // x,y+1/2,z+1/2
+}
+```
+
+The *whole list* is the one given, followed by what centring adds, in the order above. Only the whole list has to be closed. A list that's already a group gets the same operations, in the same order, as from `from_list` and then `centred`.
+
+`from_short_list` fails with a `GroupProblem`, the first here that applies.
+
+| Problem | Why |
+|-|-|
+| `:unknown_letter` | The text isn't one of the letters. |
+| `:empty`, `:too_many`, `:repeated(at)`, `:not_closed(i, j)` | `from_list` refuses the whole list, and positions are counted in that. |
+| `:centred_otherwise` | The letter would add operations, but the list as given has a pure translation that isn't one of the letter's vectors. |
 
 ## What's accepted
 Text has three rows with commas between them. A row is a sum of terms in any order, such as `x`, `-Y`, `2z`, `2*z`, `1/2`, `0.25` and `3`. White space may stand around a term, a sign, a `*` or a `/`.

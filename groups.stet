@@ -15,7 +15,7 @@ pub type Position = Int where 0 <= it < max_order
 
 // Different operations that are closed under composing.
 pub type Group { members: Members, products: Products }
-  claim @members.size > 0
+  claim @members.size > 0, are_different(@members.list())
   claim is_filled(@members.list(), @products, @members.size)
 
 // Row i and column j hold the position of the operation that does j and then i. Making a group
@@ -28,7 +28,6 @@ type Entry = u8 where it < max_order
 
 // A list that doesn't use the heap.
 type Members { slots: [Operation; max_order], size: Size } where size <= max_order
-  claim are_different(@slots[..@size])
 
 // Makes the smallest group that has the generators. The identity comes first, then the generators
 // in their order, and then the other products.
@@ -51,7 +50,7 @@ pub fn Group.from_generators(generators: [Operation]) -> Group fails GroupProble
   _ = members.include(identity())
   prove every other: Group { other.operations().has(identity()) } by { has_identity(other) }
   for at, generator in generators {
-    invariant members.list() == first_members(generators[..at])
+    invariant members.list() == first_members(generators[..at]), are_different(members.list())
 
     proof generator_is_needed(members.list(), generators, at)
     _ = members.include(generator)
@@ -61,11 +60,12 @@ pub fn Group.from_generators(generators: [Operation]) -> Group fails GroupProble
   var products = [[Entry(0); max_order]; max_order], done = 0
   while done < members.size {
     invariant first_members(generators).is_prefix_of(members.list())
-    invariant is_needed(members.list(), generators)
+    invariant is_needed(members.list(), generators), are_different(members.list())
     invariant is_filled(members.list(), products, done)
     decreases max_order - done
 
     for other in 0..done + 1 {
+      invariant are_different(members.list())
       invariant done < members.size and is_filled(members.list(), products, done)
       invariant every k in 0..other {
         is_entry(members.list(), products, done, k) and is_entry(members.list(), products, k, done)
@@ -105,7 +105,7 @@ pub fn Group.from_list(operations: [Operation]) -> Group fails GroupProblem {
   if operations.size > max_order { fail :too_many }
   var members = Members.new()
   for at, operation in operations {
-    invariant members.list() == operations[..at]
+    invariant members.list() == operations[..at], are_different(members.list())
 
     if members.include(operation) != at { fail :repeated(at) }
   }
@@ -125,6 +125,54 @@ pub fn Group.from_list(operations: [Operation]) -> Group fails GroupProblem {
   }
 
   Group { members, products }
+}
+
+// Makes a group from a table's short list and its lattice letter, such as the F of Fdd2. The list
+// comes first, and then it comes again with each of the letter's vectors added, leaving out what's
+// already there. Only that whole list has to be closed, and a problem's positions are in it.
+pub fn Group.from_short_list(operations: [Operation], letter: Str) -> Group fails GroupProblem {
+  claim if centring_vectors(letter) is some(vectors) {
+    whole = with_centring(operations, vectors)
+    if operations.is_empty() {
+      fails :empty
+    } else if whole.size > max_order {
+      fails :too_many
+    } else if not are_different(whole) {
+      fails :repeated(at) and is_first_repeat(whole, at)
+    } else if not is_closed(whole) {
+      fails :not_closed(i, j) and is_first_gap(whole, i, j)
+    } else if is_centred_otherwise(operations, vectors) {
+      fails :centred_otherwise
+    } else {
+      succeeds and result.operations() == whole
+    }
+  } else {
+    fails :unknown_letter
+  }
+
+  claim never allocates
+  claim never frees
+
+  vectors = centring_vectors(letter) else fail :unknown_letter
+  var members = Members.of(operations) else fail :too_many
+  for v, vector in vectors {
+    invariant members.list() == with_centring(operations, vectors[..v])
+
+    for at, operation in operations {
+      invariant members.list()
+        == with_shifted(with_centring(operations, vectors[..v]), operations[..at], vector)
+
+      proof centring_grows(operations, vectors, v, at)
+      _ = members.include(operation.translated(vector))
+    }
+  }
+
+  group = Group.from_list(members.list())
+  if members.size > operations.size and has_other_translation(operations, vectors) {
+    fail :centred_otherwise
+  }
+
+  group
 }
 
 // Returns the group with a lattice letter's centring, such as the C of C2/c. The old operations
@@ -148,27 +196,15 @@ pub fn Group.centred(self, letter: Str) -> Group fails CentringProblem {
   claim never allocates
   claim never frees
 
-  vectors = centring_vectors(letter) else fail :unknown_letter
-  var members = copy @members
-  for v, vector in vectors {
-    invariant members.list() == with_centring(@operations(), vectors[..v])
-
-    for at, operation in @operations() {
-      invariant members.list()
-        == with_shifted(with_centring(@operations(), vectors[..v]), @operations()[..at], vector)
-
-      proof centring_grows(@operations(), vectors, v, at)
-      _ = members.include(operation.translated(vector)) catch _ { fail :too_many }
+  Group.from_short_list(@operations(), letter) catch problem {
+    match problem {
+      :unknown_letter => fail :unknown_letter
+      :too_many => fail :too_many
+      :centred_otherwise => fail :centred_otherwise
+      // A group isn't empty and has no repeats, so this is all that's left.
+      else => fail :not_closed
     }
   }
-
-  // A rotation may turn a vector into one that the lattice lacks, and then this isn't a group.
-  group = Group.from_list(members.list()) catch _ { fail :not_closed }
-  if members.size > @members.size and has_other_translation(@operations(), vectors) {
-    fail :centred_otherwise
-  }
-
-  group
 }
 
 pub inline fn Group.operations(self) -> [Operation] {
@@ -223,6 +259,18 @@ internal inline fn Group.product_at(self, i: Position, j: Position) -> Position 
 }
 
 fn Members.new() -> Members { Members { slots: [identity(); max_order], size: 0 } }
+
+// Keeps any repeats. Returns none if there are too many operations.
+fn Members.of(operations: [Operation]) -> Members? {
+  claim (result is none) == (operations.size > max_order)
+  claim if result is some(members) { members.list() == operations }
+
+  if operations.size > max_order { return none }
+  var members = Members.new()
+  for at, operation in operations { members.slots[at] = operation }
+  members.size = operations.size
+  members
+}
 
 inline fn Members.list(self) -> [Operation] { @slots[..@size] }
 
@@ -331,6 +379,8 @@ pub spec fn first_members(generators: [Operation]) -> [Operation] {
 // The operations, and then for each vector in turn, the new ones that adding it to them gives.
 pub spec fn with_centring(operations: [Operation], vectors: [Vector]) -> [Operation] {
   claim operations.is_prefix_of(result)
+  claim if are_different(operations) { are_different(result) }
+  claim if operations.is_empty() { result.is_empty() }
 
   last = vectors.last() else return operations
   with_shifted(with_centring(operations, vectors[..vectors.size - 1]), operations, last)
@@ -350,6 +400,7 @@ pub spec fn has_only_translations(operations: [Operation], vectors: [Vector]) ->
 
 pub spec fn with_shifted(list: [Operation], operations: [Operation], v: Vector) -> [Operation] {
   claim list.is_prefix_of(result)
+  claim if are_different(list) { are_different(result) }
 
   last = operations.last() else return list
   with_member(with_shifted(list, operations[..operations.size - 1], v), last.translated(v))

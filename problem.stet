@@ -23,13 +23,16 @@ pub Problem is Shown {
 }
 
 // Why a group was refused. Positions in a list start at 0, and `not_closed` means that doing the
-// operation at j and then the one at i isn't in the list.
+// operation at j and then the one at i isn't in the list. The last two are only for a list that's
+// given with a lattice letter, and mean what they do for centring.
 pub type GroupProblem =
   | empty
   | too_many
   | product_too_large
   | repeated(at: Size)
   | not_closed(i: Size, j: Size)
+  | unknown_letter
+  | centred_otherwise
 
 pub GroupProblem is Shown {
   fn text(self) -> Text {
@@ -39,6 +42,8 @@ pub GroupProblem is Shown {
       :product_too_large => "a product's matrix or its inverse has an entry beyond ±{max_entry}"
       :repeated(at) => "the operation at position {at} repeats an earlier one"
       :not_closed(i, j) => "doing the operation at position {j} and then {i} isn't in the list"
+      :unknown_letter => CentringProblem.unknown_letter.text()
+      :centred_otherwise => CentringProblem.centred_otherwise.text()
     }
   }
 }

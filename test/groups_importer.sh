@@ -1,7 +1,7 @@
 #!/bin/sh
 # Does for groups and sites what importer.sh does for operations. They're separate programs, so that
 # one still shows that a program with no use for groups builds. This one also runs the largest
-# inputs: a million generators, and centring and 100,000 atoms in a group of 192.
+# inputs: a million generators or entries, and centring and 100,000 atoms in a group of 192.
 set -eu
 
 package=$PWD
@@ -46,6 +46,13 @@ fn centred_size(group: Group, letter: Str) -> Int {
   group.centred(letter).operations().size
 }
 
+fn listed_size(list: [Operation], letter: Str) -> Int {
+  claim never allocates
+  claim never frees
+
+  Group.from_short_list(list, letter).operations().size
+}
+
 fn describe(edit group: Group, text: Str) -> Text {
   var generators = List.filled(1_000_000, seitz.identity())
   for word in text.words() { generators.push(seitz.parse(word)) }
@@ -62,6 +69,11 @@ fn main() {
 
   for letter in ["F", "I", "F".repeat(1_000_000)] {
     answer = centred_size(group, letter).text() catch problem { "{problem}" }
+    Console.print(answer)
+  }
+
+  for list in [copy group.operations(), List.filled(1_000_000, seitz.identity())] {
+    answer = listed_size(list, "F").text() catch problem { "{problem}" }
     Console.print(answer)
   }
 }
@@ -87,4 +99,6 @@ true (48, 4), and the record has 192
 192
 the centred group would have more than 192 operations
 the lattice letter must be one of P, A, B, C, I, R and F
+192
+there are more than 192 operations
 END
