@@ -5,7 +5,7 @@ import seitz { Expansion, Group, Operation }
 import ../model { Model, Recipe }
 import ./group_model {
   apart, centred, closure, edge, exact, fault_in, holding, image, pure_translations, site_positions,
-  unmoved,
+  unmoved, whole_list,
 }
 import ./samples { parsed }
 
@@ -56,9 +56,7 @@ test "generating agrees with the model" (seed: Int, recipe: Recipe) {
   }
 }
 
-test "a damaged list is judged as the model says" (seed: Int, recipe: Recipe) {
-  var rng = random.new(seed)
-  var list = copy draw_group(edit rng, recipe).operations()
+fn damage(edit list: List<Operation>, edit rng: Rng) {
   for _ in 0..rng.below(3) {
     if list.is_empty() { break }
     at = rng.below(list.size)
@@ -68,7 +66,12 @@ test "a damaged list is judged as the model says" (seed: Int, recipe: Recipe) {
       else => list[at] = list[at].translated([0, 0, 12])
     }
   }
+}
 
+test "a damaged list is judged as the model says" (seed: Int, recipe: Recipe) {
+  var rng = random.new(seed)
+  var list = copy draw_group(edit rng, recipe).operations()
+  damage(edit list, edit rng)
   expected = fault_in(models_of(list))
   group = Group.from_list(list) catch problem {
     expect expected == problem
@@ -95,6 +98,29 @@ test "centring agrees with the model" (seed: Int, recipe: Recipe) {
   var rng = random.new(seed)
   group = draw_group(edit rng, recipe)
   for letter in "P A B C I R F".words() { expect_model_centring(group, letter) }
+}
+
+fn expect_model_whole_list(list: [Operation], letter: Str) {
+  expected = whole_list(models_of(list), letter) catch problem {
+    expect Group.from_short_list(list, letter) fails found and found == problem
+    return
+  }
+
+  expect models_of(Group.from_short_list(list, letter).operations()) == expected
+}
+
+test "a short list and a letter are judged as the model says" (seed: Int, recipe: Recipe) {
+  set_time_limit(120s)
+  var rng = random.new(seed), list = List<Operation>()
+
+  // As in a table, most of the operations with a matrix that's already listed are left out.
+  for operation in draw_group(edit rng, recipe).operations() {
+    is_new = list.all(listed => listed.rotation() != operation.rotation())
+    if is_new or rng.below(20) == 0 { list.push(operation) }
+  }
+
+  if rng.below(2) == 0 { damage(edit list, edit rng) }
+  for letter in "P A B C I R F H".words() { expect_model_whole_list(list, letter) }
 }
 
 test "just the model's letters are known" (text: Text) {

@@ -43,7 +43,7 @@ pub fn pure_translations(list: [Model]) -> List<Model> {
 }
 
 // The letter's vectors, in sixths of a cell edge.
-fn vectors_of(letter: Str) -> List<[Int; 3]> fails CentringProblem {
+fn vectors_of(letter: Str) -> List<[Int; 3]> fails GroupProblem {
   match letter.upper_ascii() {
     "P" => []
     "A" => [[0, 3, 3]]
@@ -56,21 +56,32 @@ fn vectors_of(letter: Str) -> List<[Int; 3]> fails CentringProblem {
   }
 }
 
-pub fn centred(group: [Model], letter: Str) -> List<Model> fails CentringProblem {
+pub fn whole_list(given: [Model], letter: Str) -> List<Model> fails GroupProblem {
   shifts =
     vectors_of(letter).map(([x, y, z]) => Model { ..unmoved, translation: [4 * x, 4 * y, 4 * z] })
-  var list = copy group
+  var list = copy given
   for shift in shifts {
-    for operation in group { list.push_unique(shift.after(operation)) }
+    for operation in given { list.push_unique(shift.after(operation)) }
   }
 
-  if list.size > 192 { fail :too_many }
-  if fault_in(list) is not none { fail :not_closed }
-  if list.size > group.size and pure_translations(group).any(own => not shifts.has(own)) {
+  if fault_in(list) is some(problem) { fail problem }
+  if list.size > given.size and pure_translations(given).any(own => not shifts.has(own)) {
     fail :centred_otherwise
   }
 
   list
+}
+
+pub fn centred(group: [Model], letter: Str) -> List<Model> fails CentringProblem {
+  whole_list(group, letter) catch problem {
+    match problem {
+      :unknown_letter => fail :unknown_letter
+      :too_many => fail :too_many
+      :not_closed(_, _) => fail :not_closed
+      :centred_otherwise => fail :centred_otherwise
+      else => panic("a group isn't empty and has no repeats")
+    }
+  }
 }
 
 // Coordinates are whole numbers, with this many to a cell edge.
