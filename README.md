@@ -215,7 +215,8 @@ These rules are proved for the code's own limits on a matrix's entries and a gro
 - `from_list` accepts exactly the lists that are such a group, and keeps their order. Otherwise it gives the first problem that applies, at the lowest positions.
 - `from_generators` gives the smallest group with all the generators, beginning with the identity and then each generator once, in order. It refuses them only if no group within the limits has them all.
 - `centred` keeps every old operation at its position, and then gives just those that the letter's vectors make of them, in the order above. It refuses a known letter exactly when the result would have too many operations or wouldn't be closed, or the group is centred otherwise, and says which. Which letters it knows, and their vectors, are only tested.
-- Whenever a letter adds operations, the result's pure translations are just that letter's vectors.
+- `from_short_list` gives the whole list, in the order above, or else the first problem that applies, at the lowest positions. If the list is a group, it's accepted just when `centred` would accept that group, and gets the same operations in the same order.
+- Whenever a letter adds operations, to a group or to a short list, the result's pure translations are just that letter's vectors.
 - Centring a centred group again with the same letter succeeds, and changes nothing.
 - `position_of` finds an operation exactly when the group has it, and `has_same_operations` is true exactly when each group has all of the other's.
 - `expand` refuses exactly the points and tolerances above, for the reason given there, and then leaves its record as it was. Whether a tolerance is too coarse is judged from the operations that were found to hold the atom, and finding them is only tested.
@@ -237,4 +238,4 @@ The laws that involve several calls are in proved.stet, which your own proofs ca
 - Which texts are lattice letters, and which vectors each stands for, in what order.
 - Which of `:too_many` and `:product_too_large` is given for generators, and the order of the products that follow them.
 
-The tests compare the arithmetic with a plain model, and generate five known space groups. They also compare `parse` with a plain model of reading, in what it accepts and in where and why it refuses. That's done on every short run of pieces of the notation, on numbers at the limits, and on damaged text. Groups, their centring and sites are compared with a model in exact numbers, in shuffled groups, in settings with large entries, and at points on, near and far from special positions. test/importer.sh and test/groups_importer.sh add the package to programs that between them make every call, and release those.
+The tests compare the arithmetic with a plain model, and generate five known space groups. They also compare `parse` with a plain model of reading, in what it accepts and in where and why it refuses. That's done on every short run of pieces of the notation, on numbers at the limits, and on damaged text. Groups, their centring, short lists and sites are compared with a model in exact numbers, in shuffled groups, in settings with large entries, at points on, near and far from special positions, and with tolerances that tie. test/importer.sh and test/groups_importer.sh add the package to programs that between them make every call, and release those.

@@ -134,6 +134,35 @@ pub proof fn centring_gives_the_letters_lattice(group: Group, letter: Str, shift
   }
 }
 
+// Nor does a list that's given with its letter.
+pub proof fn short_list_gives_the_letters_lattice(list: [Operation], letter: Str, shift: Vector) {
+  claim if Group.from_short_list(list, letter) returns group
+      and centring_vectors(letter) is some(vectors) {
+    group.operations() == list
+      or vectors.has(shift) == any operation in group.operations() {
+        is_pure_translation(operation) and operation.translation() == shift
+      }
+  }
+
+  if Group.from_short_list(list, letter) returns group
+      and centring_vectors(letter) is some(vectors)
+      and group.operations() != list {
+    groups.has_identity(group)
+    groups.centring_translations(list, vectors, shift)
+  }
+}
+
+// A list that's a group gets the same answer, whether the letter comes with it or afterwards.
+pub proof fn letter_may_come_afterwards(list: [Operation], letter: Str) {
+  claim if Group.from_list(list) returns group {
+    if Group.from_short_list(list, letter) returns together {
+      group.centred(letter) returns afterwards and afterwards.operations() == together.operations()
+    } else {
+      group.centred(letter) fails
+    }
+  }
+}
+
 // Coordinate i of the image of a point, all in twenty-fourths.
 spec fn moved(operation: Operation, i: Int, x: Int, y: Int, z: Int) -> Int {
   require 0 <= i < 3
