@@ -329,7 +329,9 @@ fn product_of(second: Operation, first: Operation) -> Operation? {
   second.compose(first) catch _ { return none }
 }
 
-// The claims above are written in terms of these definitions, which are never compiled.
+// The claims above are written in terms of these definitions, which are never compiled. Those
+// that a type's claim or a `proved require` uses can't be in proofs/, since a program that trusts
+// the package isn't given that folder.
 
 pub spec fn are_different(list: [Operation]) -> Bool {
   every i in 0..list.size {
@@ -352,6 +354,36 @@ pub spec fn is_closed(list: [Operation]) -> Bool {
   every i in 0..list.size {
     every j in 0..list.size { has_product(list, i, j) }
   }
+}
+
+// Whether the table is right at row i and column j.
+spec fn is_entry(list: [Operation], products: Products, i: Int, j: Int) -> Bool {
+  0 <= i < list.size <= max_order
+    and 0 <= j < list.size
+    and products[i][j] < list.size
+    and gives(list[i], list[j], list[products[i][j]])
+}
+
+// Whether the table is right in its first `count` rows and columns.
+spec fn is_filled(list: [Operation], products: Products, count: Int) -> Bool {
+  every i in 0..count {
+    every j in 0..count { is_entry(list, products, i, j) }
+  }
+}
+
+// `product_at`, for any two numbers.
+internal spec fn Group.times(self, i: Int, j: Int) -> Int {
+  if 0 <= i < max_order and 0 <= j < max_order { @products[i][j] } else { 0 }
+}
+
+// Different positions in the group, whose operations are closed under composing.
+pub spec fn is_subgroup(group: Group, positions: [Int]) -> Bool {
+  positions.size > 0
+    and positions.all_distinct(p => p)
+    and (every p in positions { 0 <= p < group.operations().size })
+    and every i in positions {
+      every j in positions { positions.has(group.times(i, j)) }
+    }
 }
 
 pub spec fn is_first_repeat(list: [Operation], at: Int) -> Bool {

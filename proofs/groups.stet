@@ -1,26 +1,6 @@
 // The proofs that a group's table holds its products, and that it obeys the laws of a group.
 part of groups
 
-// Whether the table is right at row i and column j.
-spec fn is_entry(list: [Operation], products: Products, i: Int, j: Int) -> Bool {
-  0 <= i < list.size <= max_order
-    and 0 <= j < list.size
-    and products[i][j] < list.size
-    and gives(list[i], list[j], list[products[i][j]])
-}
-
-// Whether the table is right in its first `count` rows and columns.
-spec fn is_filled(list: [Operation], products: Products, count: Int) -> Bool {
-  every i in 0..count {
-    every j in 0..count { is_entry(list, products, i, j) }
-  }
-}
-
-// `product_at`, for any two numbers.
-internal spec fn Group.times(self, i: Int, j: Int) -> Int {
-  if 0 <= i < max_order and 0 <= j < max_order { @products[i][j] } else { 0 }
-}
-
 proof fn sizes_compare(part: [Operation], whole: [Operation]) {
   require are_different(part)
   claim if has_all(whole, part) { part.size <= whole.size }
@@ -79,16 +59,6 @@ pub proof fn times_cancels(group: Group, i: Int, j: Int, k: Int) {
   if group.times(i, j) == group.times(i, k) {
     algebra.composing_cancels(list[i], list[j], list[k], list[group.times(i, j)])
   }
-}
-
-// Different positions in the group, whose operations are closed under composing.
-pub spec fn is_subgroup(group: Group, positions: [Int]) -> Bool {
-  positions.size > 0
-    and positions.all_distinct(p => p)
-    and (every p in positions { 0 <= p < group.operations().size })
-    and every i in positions {
-      every j in positions { positions.has(group.times(i, j)) }
-    }
 }
 
 // Composing one operation with each of a subgroup's gives different ones.
