@@ -238,4 +238,4 @@ The laws that involve several calls are in proved.stet, which your own proofs ca
 - Which texts are lattice letters, and which vectors each stands for, in what order.
 - Which of `:too_many` and `:product_too_large` is given for generators, and the order of the products that follow them.
 
-The tests compare the arithmetic with a plain model, and generate five known space groups. They also compare `parse` with a plain model of reading, in what it accepts and in where and why it refuses. That's done on every short run of pieces of the notation, on numbers at the limits, and on damaged text. Groups, their centring, short lists and sites are compared with a model in exact numbers, in shuffled groups, in settings with large entries, at points on, near and far from special positions, and with tolerances that tie. test/importer.sh and test/groups_importer.sh add the package to programs that between them make every call, and release those.
+The tests compare the arithmetic with a plain model, and generate five known space groups. They also compare `parse` with a plain model of reading, in what it accepts and in where and why it refuses. That's done on every short run of pieces of the notation, on numbers at the limits, and on damaged text. Groups, their centring, short lists and sites are compared with a model in exact numbers, in shuffled groups, in settings with large entries, at points on, near and far from special positions, and with tolerances that tie. test/importer.sh and test/groups_importer.sh add the package to programs that between them make every call, and release those. slow/publish.sh checks that publishing prints no errors, and that programs which trust the package can assume its claims. It takes two minutes, so run it by hand before you publish.

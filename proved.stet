@@ -7,6 +7,7 @@ import ./algebra { inverses_cancel, is_pure_translation, is_the_product, product
 import ./groups { Group }
 import ./lattice { centring_vectors }
 import ./matrix { Vector }
+import ./memory { fits_in_memory }
 import ./notation { is_bad_translation_at, is_parted_from_letter_at }
 import ./reader
 import ./seitz { Operation, identity, parse }
@@ -41,6 +42,7 @@ pub proof fn parsing_undoes_printing(operation: Operation) {
 
 // No translation is rounded or ignored: one bad number anywhere in the text gets it refused.
 pub proof fn bad_translation_is_refused(text: Str, at: Size) {
+  require fits_in_memory(text)
   require is_bad_translation_at(text, at)
   claim parse(text) fails
 
@@ -50,6 +52,7 @@ pub proof fn bad_translation_is_refused(text: Str, at: Size) {
 // A serial number never becomes a coefficient: text is refused if, anywhere in it, only white space
 // parts a number from a letter.
 pub proof fn number_parted_from_letter_is_refused(text: Str, at: Size) {
+  require fits_in_memory(text)
   require is_parted_from_letter_at(text, at)
   claim parse(text) fails
 
@@ -93,6 +96,7 @@ pub proof fn every_group_is_complete(group: Group, a: Operation, b: Operation) {
 
 // Centring a centred group with the same letter succeeds, and changes nothing.
 pub proof fn centring_again_changes_nothing(group: Group, letter: Str) {
+  require fits_in_memory(letter)
   claim if group.centred(letter) returns once {
     once.centred(letter).operations() == once.operations()
   }
@@ -105,6 +109,8 @@ pub proof fn centring_again_changes_nothing(group: Group, letter: Str) {
 // No symmetry is lost or made up: a centred group has just the old operations, and those that one
 // of the letter's vectors makes of them.
 pub proof fn centring_adds_just_the_vectors(group: Group, letter: Str, operation: Operation) {
+  require fits_in_memory(letter)
+
   spec before = group.operations()
   claim if group.centred(letter) returns after and centring_vectors(letter) is some(vectors) {
     after.operations().has(operation)
@@ -119,6 +125,7 @@ pub proof fn centring_adds_just_the_vectors(group: Group, letter: Str, operation
 // No group gets a second centring: if a letter adds operations, the result's pure translations are
 // just that letter's vectors.
 pub proof fn centring_gives_the_letters_lattice(group: Group, letter: Str, shift: Vector) {
+  require fits_in_memory(letter)
   claim if group.centred(letter) returns after and centring_vectors(letter) is some(vectors) {
     after.operations() == group.operations()
       or vectors.has(shift) == any operation in after.operations() {
@@ -136,6 +143,7 @@ pub proof fn centring_gives_the_letters_lattice(group: Group, letter: Str, shift
 
 // Nor does a list that's given with its letter.
 pub proof fn short_list_gives_the_letters_lattice(list: [Operation], letter: Str, shift: Vector) {
+  require fits_in_memory(list), fits_in_memory(letter)
   claim if Group.from_short_list(list, letter) returns group
       and centring_vectors(letter) is some(vectors) {
     group.operations() == list
@@ -154,6 +162,7 @@ pub proof fn short_list_gives_the_letters_lattice(list: [Operation], letter: Str
 
 // A list that's a group gets the same answer, whether the letter comes with it or afterwards.
 pub proof fn letter_may_come_afterwards(list: [Operation], letter: Str) {
+  require fits_in_memory(list), fits_in_memory(letter)
   claim if Group.from_list(list) returns group {
     if Group.from_short_list(list, letter) returns together {
       group.centred(letter) returns afterwards and afterwards.operations() == together.operations()

@@ -11,6 +11,7 @@
 part proofs/numbers, proofs/terms, proofs/rows, proofs/bad_numbers, proofs/reading_back
 
 import ./matrix
+import ./memory { fits_in_memory }
 import ./notation {
   Sum, axis_of, coefficient_meaning, decimal_meaning, fraction_meaning, in_24ths, int_meaning,
   is_bad_translation_at, is_digits, is_parted_from_letter_at, multiple_meaning, row_meaning,

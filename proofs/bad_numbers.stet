@@ -7,11 +7,13 @@ spec fn is_bad_number_at(text: [u8], at: Int) -> Bool {
 }
 
 proof fn term_is_unparted(text: [u8], start: Size, bad: Size) {
+  require fits_in_memory(text)
   require start <= bad, is_parted_from_letter_at(text, bad)
   claim if read_term(text, start) returns term and ends_term(text, term.end) { term.end < bad }
 }
 
 proof fn term_is_exact(text: [u8], start: Size, bad: Size) {
+  require fits_in_memory(text)
   require start <= bad, is_bad_translation_at(text, bad)
   claim if read_term(text, start) returns term and ends_term(text, term.end) { term.end < bad }
 
@@ -34,6 +36,7 @@ proof fn term_is_exact(text: [u8], start: Size, bad: Size) {
 }
 
 proof fn terms_stop_short(text: [u8], at: Size, row: Row, bad: Size) {
+  require fits_in_memory(text)
   require at <= bad, is_bad_number_at(text, bad)
   decreases text.size - at
   claim if rest_of_row(text, at, row) returns found and ends_row(text, found.1) { found.1 < bad }
@@ -51,6 +54,7 @@ proof fn terms_stop_short(text: [u8], at: Size, row: Row, bad: Size) {
 }
 
 proof fn row_stops_short(text: [u8], start: Size, bad: Size) {
+  require fits_in_memory(text)
   require start <= bad, is_bad_number_at(text, bad)
   claim if read_row(text, start) returns found and ends_row(text, found.1) { found.1 < bad }
 
@@ -58,6 +62,7 @@ proof fn row_stops_short(text: [u8], start: Size, bad: Size) {
 }
 
 pub proof fn rows_refuse(text: [u8], bad: Size) {
+  require fits_in_memory(text)
   require is_bad_number_at(text, bad)
   claim read_rows(text) fails
 

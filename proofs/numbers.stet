@@ -54,6 +54,7 @@ proof fn three_places_suffice(places: [u8]) {
 
 // Reading a decimal succeeds just when it has a meaning, and gives that.
 proof fn decimal_agrees(text: [u8], start: Size, point: Size, end: Size) {
+  require fits_in_memory(text)
   require start <= point < end <= text.size, is_digits(text[start..point])
   require end == text.skip(point + 1, digits)
   claim if decimal_meaning(text[start..point], text[point + 1..end]) is some(meaning) {

@@ -4,6 +4,7 @@ part of reader
 
 // What read_row's loop returns if it's at this position with this row.
 spec fn rest_of_row(text: [u8], at: Size, row: Row) -> (Row, Size) fails Problem {
+  require fits_in_memory(text)
   require at <= text.size
   decreases text.size - at
 
@@ -20,6 +21,7 @@ spec fn ends_term(text: [u8], at: Int) -> Bool {
 }
 
 proof fn digits_read_back(text: [u8], at: Size, n: Size, end: Size) {
+  require fits_in_memory(text)
   require appears_at(text, decimal(n), at), end == at + decimal(n).size
   require end == text.size or not '0' <= text[end] <= '9'
   claim text.skip(at, digits) == end, '0' <= text[at] <= '9'
@@ -30,6 +32,7 @@ proof fn digits_read_back(text: [u8], at: Size, n: Size, end: Size) {
 }
 
 proof fn multiple_reads_back(text: [u8], at: Size, size: Size, column: Column, end: Size) {
+  require fits_in_memory(text)
   require column < 3, size >= 1, appears_at(text, multiple_text(size, u8('x' + column)), at)
   require end == at + multiple_text(size, u8('x' + column)).size, ends_term(text, end)
   claim text[at] is '0'..='9' | 'x'..='z'
@@ -48,7 +51,8 @@ proof fn fraction_reads_back(
   value: Int,
   end: Size,
 ) {
-  require above < below, value * below == 24 * above
+  require fits_in_memory(text)
+  require above < below, 0 <= value < 24, value * below == 24 * above
   require appears_at(text, decimal(above) + ['/'] + decimal(below), at)
   require end == at + decimal(above).size + 1 + decimal(below).size, ends_term(text, end)
   claim '0' <= text[at] <= '9'
@@ -73,6 +77,7 @@ spec fn before_column(row: Row, column: Int) -> Row {
 }
 
 proof fn column_reads_back(text: [u8], at: Size, row: Row, column: Column, end: Size) {
+  require fits_in_memory(text)
   require is_printable(row), row[column] != 0, appears_at(text, column_text(row, column), at)
   require end == at + column_text(row, column).size, ends_term(text, end)
   claim skip_space(text, at) == at
@@ -105,6 +110,7 @@ proof fn later_terms_are_signed(row: Row, column: Int) {
 }
 
 proof fn terms_read_back(text: [u8], at: Size, row: Row, column: Column, end: Size) {
+  require fits_in_memory(text)
   require is_printable(row), appears_at(text, terms_from(row, column), at)
   require end == at + terms_from(row, column).size, at < end, ends_row(text, end)
   decreases 4 - column
@@ -119,6 +125,7 @@ proof fn terms_read_back(text: [u8], at: Size, row: Row, column: Column, end: Si
 }
 
 proof fn row_reads_back(text: [u8], at: Size, row: Row, end: Size) {
+  require fits_in_memory(text)
   require is_printable(row), appears_at(text, terms_from(row, 0), at)
   require end == at + terms_from(row, 0).size, ends_row(text, end)
   claim read_row(text, at) == (row, end)
@@ -127,6 +134,7 @@ proof fn row_reads_back(text: [u8], at: Size, row: Row, end: Size) {
 }
 
 pub proof fn rows_read_back(text: [u8], rows: [Row; 3]) {
+  require fits_in_memory(text)
   require every row in rows { is_printable(row) }
   require text == operation_text(rows)
   claim read_rows(text) == rows

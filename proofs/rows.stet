@@ -13,6 +13,7 @@ spec fn is_rest_of_row(text: [u8], from: Int, to: Int) -> Bool {
 }
 
 proof fn signed_term_agrees(text: [u8], at: Size, from: Size, end: Size, row: Row, sum: Sum) {
+  require fits_in_memory(text)
   require at <= text.size, skip_space(text, at) == at, from == at + Int(has_sign_at(text, at))
   require is_within_term(text, from, end), ends_term(text, end), is_sum_at(row, sum, at)
 
@@ -33,6 +34,7 @@ proof fn signed_term_agrees(text: [u8], at: Size, from: Size, end: Size, row: Ro
 }
 
 proof fn terms_agree(text: [u8], at: Size, stop: Size, row: Row, sum: Sum) {
+  require fits_in_memory(text)
   require is_rest_of_row(text, at, stop), skip_space(text, at) == at, is_sum_at(row, sum, at)
   decreases stop - at
   claim if with_terms(sum, text[at..stop]) is some(total) {
@@ -55,6 +57,7 @@ proof fn terms_agree(text: [u8], at: Size, stop: Size, row: Row, sum: Sum) {
 }
 
 proof fn row_agrees(text: [u8], start: Size, stop: Size) {
+  require fits_in_memory(text)
   require is_rest_of_row(text, start, stop)
   claim if row_meaning(text[start..stop]) is some(sum) {
     read_row(text, start) returns found and found.1 == stop and is_sum(found.0, sum)
@@ -67,6 +70,7 @@ proof fn row_agrees(text: [u8], start: Size, stop: Size) {
 }
 
 pub proof fn rows_agree(text: [u8]) {
+  require fits_in_memory(text)
   claim if text_meaning(text) is some(sums) {
     read_rows(text) returns rows and every i in 0..3 { is_sum(rows[i], sums[i]) }
   } else {

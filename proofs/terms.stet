@@ -42,6 +42,7 @@ proof fn trimming_is_located(text: [u8], from: Int, to: Int) {
 
 // Reading from `start` succeeds just if the term that ends at `last` has a meaning, and gives that.
 spec fn term_agrees(text: [u8], start: Size, last: Int) -> Bool {
+  require fits_in_memory(text)
   require start <= last <= text.size
 
   if term_meaning(text[start..last]) is some(meaning) {
@@ -61,6 +62,7 @@ proof fn fraction_is_read(
   below: Size,
   last: Size,
 ) {
+  require fits_in_memory(text)
   require start < digits_end,
     is_run(text, start, digits_end, digits),
     is_run(text, digits_end, slash, white_space)
@@ -88,6 +90,7 @@ proof fn fraction_is_read(
 }
 
 proof fn decimal_is_read(text: [u8], start: Size, point: Size, last: Size) {
+  require fits_in_memory(text)
   require is_run(text, start, point, digits),
     is_run(text, point + 1, last, digits),
     text[point] == '.'
@@ -101,6 +104,7 @@ proof fn decimal_is_read(text: [u8], start: Size, point: Size, last: Size) {
 
 // Without a star, `digits_end`, `star` and `letter` are all the same.
 proof fn multiple_is_read(text: [u8], start: Size, digits_end: Size, star: Size, letter: Size) {
+  require fits_in_memory(text)
   require start < digits_end,
     is_run(text, start, digits_end, digits),
     is_run(text, digits_end, star, white_space)
@@ -125,11 +129,13 @@ proof fn multiple_is_read(text: [u8], start: Size, digits_end: Size, star: Size,
 }
 
 proof fn axis_is_read(text: [u8], start: Size) {
+  require fits_in_memory(text)
   require axis_at(text, start) is not none
   claim term_agrees(text, start, start + 1)
 }
 
 proof fn whole_number_is_read(text: [u8], start: Size, last: Size, next: Size) {
+  require fits_in_memory(text)
   require start < last, is_run(text, start, last, digits), next == skip_space(text, last)
   require ends_term(text, next)
   claim term_agrees(text, start, last)
@@ -141,6 +147,7 @@ spec fn is_within_term(text: [u8], from: Int, to: Int) -> Bool {
 }
 
 proof fn term_read_is_meant(text: [u8], from: Size, term: Term) {
+  require fits_in_memory(text)
   require from <= text.size, read_term(text, skip_space(text, from)) returns found and found == term
   require ends_term(text, term.end)
   claim is_within_term(text, from, term.end)
@@ -178,6 +185,7 @@ proof fn int_is_located(text: [u8], from: Size, to: Size) {
 }
 
 proof fn term_meant_is_read(text: [u8], from: Size, end: Size) {
+  require fits_in_memory(text)
   require from <= end <= text.size, ends_term(text, end)
   require term_meaning(trimmed(text[from..end])) is not none
   claim read_term(text, skip_space(text, from)) returns term and term.end == end
