@@ -65,7 +65,6 @@ pub fn Group.from_generators(generators: [Operation]) -> Group fails GroupProble
     decreases max_order - done
 
     for other in 0..done + 1 {
-      invariant are_different(members.list())
       invariant done < members.size and is_filled(members.list(), products, done)
       invariant every k in 0..other {
         is_entry(members.list(), products, done, k) and is_entry(members.list(), products, k, done)

@@ -101,10 +101,7 @@ pub proof fn centring_translations(operations: [Operation], vectors: [Vector], s
     if is_pure_translation(member) { translation_is_a_vector(operations, vectors, member) }
   }
 
-  if vectors.has(shift) {
-    shift_stays_inside(operations, vectors, identity(), shift)
-    prove identity().translated(shift).translation() == shift
-  }
+  if vectors.has(shift) { shift_stays_inside(operations, vectors, identity(), shift) }
 }
 
 proof fn translation_is_a_vector(operations: [Operation], vectors: [Vector], member: Operation) {
@@ -122,10 +119,8 @@ proof fn translation_is_a_vector(operations: [Operation], vectors: [Vector], mem
     } else if vectors.first_where(w => is_sum(origin.translation(), v, w)) is some(w) {
       prove member.translation() == w
     } else {
-      prove origin.rotation() == identity().rotation()
       prove is_pure_translation(origin)
       prove vectors.has(origin.translation())
-      prove not any w in vectors { is_sum(origin.translation(), v, w) }
       prove is_sum(origin.translation(), v, [0, 0, 0])
       same_by_meaning(member, identity())
     }
