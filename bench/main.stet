@@ -101,6 +101,11 @@ fn main() {
       _ => Group.from_generators(generators).operations()[9],
     )
     bench.time("from_list, once", picks, _ => Group.from_list(group.operations()).operations()[9])
+    bench.time(
+      "from_short_list, once",
+      picks,
+      _ => Group.from_short_list(primitive.operations(), "F").operations()[99],
+    )
     bench.time("centred, once", picks, _ => primitive.centred("F").operations()[99])
   })
 
