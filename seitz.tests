@@ -1,4 +1,5 @@
-import ./model { Model, Recipe }
+import ./tests/conversions { model_of, operation_of }
+import ./tests/operation_model { Model, Recipe, is_storable }
 
 const unit: Matrix = [[1, 0, 0], [0, 1, 0], [0, 0, 1]]
 
@@ -33,19 +34,14 @@ test "equal operations are one key" {
   expect Set.of([identity(), reduce(unit, [24, 0, 0]), reduce(unit, [12, 0, 0])]).size == 2
 }
 
-fn made_from(recipe: Recipe) -> Operation {
-  Model { rotation, translation } = recipe.model()
-  reduce(rotation, translation)
-}
-
 fn expect_product(a: Model, b: Model) {
-  left = reduce(a.rotation, a.translation)
-  right = reduce(b.rotation, b.translation)
+  left = operation_of(a)
+  right = operation_of(b)
   expected = a.after(b)
-  if model.is_storable(expected.rotation) {
+  if is_storable(expected.rotation) {
     product = left.compose(right)
-    expect Model { rotation: product.rotation(), translation: product.translation() } == expected
-    expect product == reduce(expected.rotation, expected.translation)
+    expect model_of(product) == expected
+    expect product == operation_of(expected)
   } else {
     expect left.compose(right) fails :too_large
   }
@@ -81,10 +77,10 @@ test "the inverse of a screw axis turns and moves the other way" {
 }
 
 test "the model agrees that the inverse undoes an operation" (recipe: Recipe) {
-  inverse = made_from(recipe).inverse()
-  undo = Model { rotation: inverse.rotation(), translation: inverse.translation() }
+  inverse = operation_of(recipe.model()).inverse()
+  undo = model_of(inverse)
   expect undo.after(recipe.model()) == Model { rotation: unit, translation: [0, 0, 0] }
-  expect inverse.inverse() == made_from(recipe)
+  expect inverse.inverse() == operation_of(recipe.model())
 }
 
 test "the largest entries invert and cancel exactly" {
@@ -100,7 +96,7 @@ test "applying moves a point, and doesn't bring it back into the cell" {
 }
 
 test "applying agrees with the model" (recipe: Recipe, x: i8, y: i8, z: i8) {
-  operation = made_from(recipe)
+  operation = operation_of(recipe.model())
   plain = Model { ..recipe.model(), translation: operation.translation() }
   expected = plain.moved([x, y, z])
   moved = operation.apply([F64(x) / 24.0, F64(y) / 24.0, F64(z) / 24.0])
@@ -111,7 +107,7 @@ test "applying agrees with the model" (recipe: Recipe, x: i8, y: i8, z: i8) {
 // These coordinates are whole numbers times a power of two, so that the model can turn them
 // exactly.
 test "applying is only off by rounding, at any scale" (recipe: Recipe, point: [i32; 3]) {
-  operation = made_from(recipe)
+  operation = operation_of(recipe.model())
   plain = recipe.model()
   turned = Model { ..plain, translation: [0; 3] }.moved([point[0], point[1], point[2]])
   for exponent in -80..=20 {
@@ -151,7 +147,7 @@ test "entries on both sides of the vector code's limit" {
   b = Model { rotation: [[1, 0, 0], [n, 1, 0], [n, -n, -1]], translation: [23, 23, 23] }
   for left in [a, b] {
     for right in [a, b] { expect_product(left, right) }
-    operation = reduce(left.rotation, left.translation)
+    operation = operation_of(left)
     expect operation.inverse() == invert_large(operation)
   }
 }
@@ -163,5 +159,6 @@ test "a shift is added after the rotation, and reduced" {
 }
 
 test "shifting is composing with a pure translation" (recipe: Recipe, shift: [Int; 3]) {
-  expect made_from(recipe).translated(shift) == reduce(unit, shift).compose(made_from(recipe))
+  operation = operation_of(recipe.model())
+  expect operation.translated(shift) == reduce(unit, shift).compose(operation)
 }

@@ -1,9 +1,7 @@
 import seitz { CentringProblem, Expansion, Group, parse }
-import ./samples { generated, listed, parsed }
+import ./samples { cubic, generated, listed, parsed, rock_salt }
 
-const monoclinic = "x,y,z -x,y,-z+1/2 -x,-y,-z x,-y,z+1/2"
-const cubic = "-y,x,z z,x,y -x,-y,-z"
-const rock_salt = "-y,x,z z,x,y -x,-y,-z x,y+1/2,z+1/2"
+const c2_c_short_list = "x,y,z -x,y,-z+1/2 -x,-y,-z x,-y,z+1/2"
 
 fn expect_gains(list: Str, letter: Str, gained: Str) {
   for text in [letter.upper_ascii(), letter.lower_ascii()] {
@@ -13,16 +11,16 @@ fn expect_gains(list: Str, letter: Str, gained: Str) {
 
 test "C2/c is numbered as in the tables" {
   expect_gains(
-    monoclinic,
+    c2_c_short_list,
     "C",
     "x+1/2,y+1/2,z -x+1/2,y+1/2,-z+1/2 -x+1/2,-y+1/2,-z x+1/2,-y+1/2,z+1/2",
   )
-  expect_gains(monoclinic, "P", "")
+  expect_gains(c2_c_short_list, "P", "")
 }
 
 test "a centred group expands atoms" {
   var atom = Expansion.new()
-  atom.expand(listed(monoclinic).centred("C"), [0.0, 0.3, 0.25], 0.001)
+  atom.expand(listed(c2_c_short_list).centred("C"), [0.0, 0.3, 0.25], 0.001)
   expect atom.site_symmetry().size == 2
   expect atom.sites().map(site => Int(site.position)) == [0, 2, 4, 6]
   for k, point in [[0.0, 0.3, 0.25], [0.0, 0.7, 0.75], [0.5, 0.8, 0.25], [0.5, 0.2, 0.75]] {

@@ -2,11 +2,12 @@
 // with large entries, and at points that are on, near and far from special positions.
 import random { Rng }
 import seitz { Expansion, Group, Operation }
-import ../model { Model, Recipe }
+import ./conversions { model_of, models_of, operation_of }
 import ./group_model {
   apart, centred, closure, edge, exact, fault_in, holding, image, pure_translations, site_positions,
   unmoved, whole_list,
 }
+import ./operation_model { Model, Recipe }
 import ./samples { parsed }
 
 const families = [
@@ -16,16 +17,10 @@ const families = [
   "x+1/24,y,z x,y+1/8,z -x,y,z -x,-y,z x,y,z",
 ]
 
-fn model_of(operation: Operation) -> Model {
-  Model { rotation: operation.rotation(), translation: operation.translation() }
-}
-
-fn models_of(operations: [Operation]) -> List<Model> { operations.map(model_of) }
-
 // Some generators of one family, in the recipe's setting if they fit there.
 fn draw_generators(edit rng: Rng, recipe: Recipe) -> List<Operation> {
   family = parsed(families[rng.below(families.size)])
-  setting = seitz.reduce(recipe.model().rotation, recipe.model().translation)
+  setting = operation_of(recipe.model())
   List.filled_by(rng.below(7), _ => {
     generator = family[rng.below(family.size)]
     setting.compose(generator).compose(setting.inverse()) catch :too_large { generator }

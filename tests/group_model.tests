@@ -1,7 +1,7 @@
 // A slow, plain model of groups and sites, written from their rules. It calls none of the package's
 // code, and its coordinates are exact.
 import seitz { CentringProblem, GroupProblem }
-import ../model { Model, is_storable }
+import ./operation_model { Model, is_storable }
 
 pub const unmoved = Model { rotation: [[1, 0, 0], [0, 1, 0], [0, 0, 1]], translation: [0, 0, 0] }
 

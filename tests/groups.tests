@@ -1,12 +1,10 @@
 import seitz { Group, GroupProblem, Operation, identity, parse }
-import ./samples { generated, listed, parsed }
-
-const monoclinic = "-x,-y,-z x,y,z -x,y+1/2,-z+1/2 x,-y+1/2,z+1/2"
+import ./samples { generated, listed, p21_c, parsed }
 
 test "a list keeps its order" {
-  group = listed(monoclinic)
-  expect group.operations() == parsed(monoclinic)
-  for i, operation in parsed(monoclinic) { expect group.position_of(operation) == i }
+  group = listed(p21_c)
+  expect group.operations() == parsed(p21_c)
+  for i, operation in parsed(p21_c) { expect group.position_of(operation) == i }
   expect group.position_of(parse("-x,y,-z")) is none
 }
 
@@ -41,8 +39,8 @@ test "a list has 1 to 192 entries" {
 }
 
 test "groups are compared in whatever order, and a subgroup isn't the same" {
-  group = listed(monoclinic)
-  expect group.has_same_operations(Group.from_list(parsed(monoclinic).reversed()))
+  group = listed(p21_c)
+  expect group.has_same_operations(Group.from_list(parsed(p21_c).reversed()))
   other = listed(each("x,y,z -x,-y,-z", "-x,-y,-z x,y,z -x,y,-z x,-y,z"))
   expect not group.has_same_operations(other)
   expect not other.has_same_operations(group)
@@ -51,9 +49,9 @@ test "groups are compared in whatever order, and a subgroup isn't the same" {
 fn relist(edit group: Group, texts: Str) { group = Group.from_list(parsed(texts)) }
 
 test "a refused list leaves the record as it was" {
-  var group = listed(monoclinic)
+  var group = listed(p21_c)
   expect relist(edit group, "x,y,z y,x,z x,z,y") fails :not_closed(1, 2)
-  expect group.operations() == parsed(monoclinic)
+  expect group.operations() == parsed(p21_c)
 }
 
 test "the identity comes first, and then each generator once" {
@@ -102,9 +100,9 @@ test "a small group is refused as too large if one of its products is" {
 fn regenerate(edit group: Group, texts: Str) { group = Group.from_generators(parsed(texts)) }
 
 test "refused generators leave the record as it was" {
-  var group = listed(monoclinic)
+  var group = listed(p21_c)
   expect regenerate(edit group, each("x+y,y,z", "x+32767y,y,z")) fails _
-  expect group.operations() == parsed(monoclinic)
+  expect group.operations() == parsed(p21_c)
 }
 
 test "a group's problems are worded for a user" {

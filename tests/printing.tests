@@ -1,5 +1,6 @@
 import seitz { identity, parse, reduce }
-import ../model { Recipe }
+import ./conversions { operation_of }
+import ./operation_model { Recipe }
 
 test "the conventional form is printed as it was written" {
   text = each(
@@ -26,12 +27,12 @@ test "fractions are in lowest terms" {
 }
 
 test "printing and then parsing gives the same operation" (recipe: Recipe) {
-  operation = reduce(recipe.model().rotation, recipe.model().translation)
+  operation = operation_of(recipe.model())
   expect parse(operation.text()) == operation
 }
 
 test "a serial number never turns a line into another operation" (recipe: Recipe, serial: u8) {
-  operation = reduce(recipe.model().rotation, recipe.model().translation)
+  operation = operation_of(recipe.model())
   line = operation.text()
   prefix = "{serial}{each(" ", "\t", "\n", "\r", " \t ")}"
   if line.starts_with("-") {

@@ -1,23 +1,26 @@
 // Compares `parse` with the plain model of reading: what it accepts, what that means, and where and
 // why it refuses the rest.
 import seitz { Problem, parse }
-import ../model { Model }
+import ./conversions { model_of }
+import ./operation_model { Model }
 import ./reading_model { meaning_of }
 
 type Outcome = accepted(Model) | refused(Problem)
 
-fn parsed(text: Str) -> Outcome {
+fn parse_outcome(text: Str) -> Outcome {
   operation = parse(text) catch problem { return :refused(problem) }
-  :accepted(Model { rotation: operation.rotation(), translation: operation.translation() })
+  :accepted(model_of(operation))
 }
 
-fn modeled(text: Str) -> Outcome {
+fn model_outcome(text: Str) -> Outcome {
   plain = meaning_of(text) catch problem { return :refused(problem) }
   :accepted(plain)
 }
 
 // The text is on both sides so that a failure shows it.
-fn expect_as_modeled(text: Str) { expect (text, parsed(text)) == (text, modeled(text)) }
+fn expect_as_modeled(text: Str) {
+  expect (text, parse_outcome(text)) == (text, model_outcome(text))
+}
 
 const pieces: List<Text> = [
   "", "x", "Y", "+", "-", "*", "/", ".", ",", " ", "0", "2", "5", "99999999999999999999",
@@ -81,6 +84,6 @@ test "damaged text is read as the model says" (changes: List<Change>) {
     expect_as_modeled(text)
 
     // Starting again keeps an early fault from hiding the changes that come after it.
-    if modeled(text) is :refused(_) { bytes = copy sample.bytes }
+    if model_outcome(text) is :refused(_) { bytes = copy sample.bytes }
   }
 }

@@ -2,7 +2,7 @@
 // into tokens, matches those against the forms of a term, and works in numbers of any size.
 import big { Nat }
 import seitz { Problem }
-import ../model { Model }
+import ./operation_model { Model }
 
 type Kind = number | axis | sign | star | slash | point | comma | other | end
 
@@ -129,5 +129,5 @@ fn check_matrix(m: [[Int; 3]; 3]) fails Problem {
     - m[1][0] * (m[0][1] * m[2][2] - m[0][2] * m[2][1])
     + m[2][0] * (m[0][1] * m[1][2] - m[0][2] * m[1][1])
   if determinant.abs() != 1 { fail :bad_determinant(determinant) }
-  if not model.is_storable(m) { fail :too_large }
+  if not operation_model.is_storable(m) { fail :too_large }
 }

@@ -1,10 +1,7 @@
 import seitz { Group, GroupProblem, identity }
-import ./samples { generated, parsed }
+import ./samples { generated, parsed, rock_salt, with_letter }
 
 const fdd2 = "x,y,z -x,-y,z x+1/4,-y+1/4,z+1/4 -x+1/4,y+1/4,z+1/4"
-const rock_salt = "-y,x,z z,x,y -x,-y,-z x,y+1/2,z+1/2"
-
-fn with_letter(texts: Str, letter: Str) -> Group { Group.from_short_list(parsed(texts), letter) }
 
 test "Fdd2 is numbered as in the tables" {
   a = "x,y+1/2,z+1/2 -x,-y+1/2,z+1/2 x+1/4,-y+3/4,z+3/4 -x+1/4,y+3/4,z+3/4"
@@ -51,13 +48,15 @@ test "a list that's centred otherwise is refused last" {
   expect with_letter("x,y,z x+1/2,y,z x,y,z", "A") fails :repeated(2)
 }
 
-fn relist(edit group: Group, texts: Str, letter: Str) { group = with_letter(texts, letter) }
+fn relist_with_letter(edit group: Group, texts: Str, letter: Str) {
+  group = with_letter(texts, letter)
+}
 
 test "a refused list or letter leaves the record as it was" {
   before = with_letter(fdd2, "F")
   var group = copy before
   texts = each("", "x,y,z x,y,z", "x,y,z y,x,z", "x,y,z x+1/2,y,z", "x,y,z ".repeat(193))
-  expect relist(edit group, texts, each("A", "H")) fails _
+  expect relist_with_letter(edit group, texts, each("A", "H")) fails _
   expect group.operations() == before.operations()
 }
 

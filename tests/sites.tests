@@ -1,7 +1,6 @@
 import seitz { AtomProblem, Expansion, Group, identity }
-import ./samples { generated, listed, parsed }
+import ./samples { generated, listed, p21_c, parsed, rock_salt }
 
-const rock_salt = "-y,x,z z,x,y -x,-y,-z x,y+1/2,z+1/2"
 const magnesium = "-x,-y,-z x-y,x,z+1/2 y,x,-z"
 
 fn expanded(group: Group, point: [F64; 3], tolerance: F64 = 0.001) -> Expansion {
@@ -94,7 +93,7 @@ test "the site symmetry has the products of the operations that hold the atom" {
 }
 
 test "a site comes from the first operation that gives it, even if the identity is later" {
-  group = listed("-x,-y,-z x,y,z -x,y+1/2,-z+1/2 x,-y+1/2,z+1/2")
+  group = listed(p21_c)
   atom = expanded(group, [0.0002, 0.0, 0.0])
   expect atom.site_symmetry() == parsed("-x,-y,-z x,y,z")
   expect_sites(atom, [(0, [0.9998, 0.0, 0.0]), (2, [0.9998, 0.5, 0.5])])
