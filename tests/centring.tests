@@ -1,4 +1,10 @@
+// Centring a group by its lattice letter.
+import random
 import seitz { CentringProblem, Expansion, Group, parse }
+import ./conversions { models_of }
+import ./group_model { centred }
+import ./operation_model { Recipe }
+import ./random_groups { draw_group }
 import ./samples { cubic, generated, listed, parsed, rock_salt }
 
 const c2_c_short_list = "x,y,z -x,y,-z+1/2 -x,-y,-z x,-y,z+1/2"
@@ -137,4 +143,32 @@ test "centring's problems are worded for a user" {
     == "the lattice letter doesn't suit the group, so the result wouldn't be closed"
   expect "{CentringProblem.centred_otherwise}"
     == "the group is already centred otherwise than by the lattice letter"
+}
+
+// The rest of this file compares centring with the plain model.
+
+fn expect_model_centring(group: Group, letter: Str) {
+  expected = centred(models_of(group.operations()), letter) catch problem {
+    expect group.centred(letter) fails found and found == problem
+    return
+  }
+
+  once = group.centred(letter)
+  expect models_of(once.operations()) == expected
+  expect once.centred(letter).operations() == once.operations()
+}
+
+test "centring agrees with the model" (seed: Int, recipe: Recipe) {
+  set_time_limit(120s)
+  var rng = random.new(seed)
+  group = draw_group(edit rng, recipe)
+  for letter in "P A B C I R F".words() { expect_model_centring(group, letter) }
+}
+
+test "just the model's letters are known" (text: Text) {
+  expect_model_centring(Group.from_generators([]), text)
+}
+
+test "just the model's letters are known, of all the ASCII characters" {
+  expect_model_centring(Group.from_generators([]), "{Char(u8(each(0..128)))}")
 }

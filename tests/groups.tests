@@ -1,4 +1,10 @@
+// Making a group from a list or from generators, and searching and comparing groups.
+import random
 import seitz { Group, GroupProblem, Operation, identity, parse }
+import ./conversions { model_of, models_of }
+import ./group_model { closure, fault_in, unmoved }
+import ./operation_model { Model, Recipe }
+import ./random_groups { damage, draw_generators, draw_group }
 import ./samples { generated, listed, p21_c, parsed }
 
 test "a list keeps its order" {
@@ -113,4 +119,34 @@ test "a group's problems are worded for a user" {
   expect "{GroupProblem.repeated(3)}" == "the operation at position 3 repeats an earlier one"
   expect "{GroupProblem.not_closed(2, 1)}"
     == "doing the operation at position 1 and then 2 isn't in the list"
+}
+
+// The rest of this file compares random groups with the plain model.
+
+test "generating agrees with the model" (seed: Int, recipe: Recipe) {
+  var rng = random.new(seed)
+  generators = draw_generators(edit rng, recipe)
+  if closure(models_of(generators)) is some(expected) {
+    found = models_of(Group.from_generators(generators).operations())
+    expect found.size == expected.size and Set.of(found) == expected
+    var start: List<Model> = [unmoved]
+    for generator in generators { start.push_unique(model_of(generator)) }
+    expect found[..start.size] == start
+  } else {
+    expect Group.from_generators(generators) fails :too_many | :product_too_large
+  }
+}
+
+test "a damaged list is judged as the model says" (seed: Int, recipe: Recipe) {
+  var rng = random.new(seed)
+  var list = copy draw_group(edit rng, recipe).operations()
+  damage(edit list, edit rng)
+  expected = fault_in(models_of(list))
+  group = Group.from_list(list) catch problem {
+    expect expected == problem
+    return
+  }
+
+  expect expected is none
+  expect group.operations() == list
 }

@@ -1,3 +1,4 @@
+// Worked examples of parsing. reading.tests has the comparisons with the plain model.
 import seitz { identity, parse, reduce }
 
 test "the conventional form" {

@@ -1,4 +1,10 @@
-import seitz { Group, GroupProblem, identity }
+// Making a group from a short list and its lattice letter.
+import random
+import seitz { Group, GroupProblem, Operation, identity }
+import ./conversions { models_of }
+import ./group_model { whole_list }
+import ./operation_model { Recipe }
+import ./random_groups { damage, draw_group }
 import ./samples { generated, parsed, rock_salt, with_letter }
 
 const fdd2 = "x,y,z -x,-y,z x+1/4,-y+1/4,z+1/4 -x+1/4,y+1/4,z+1/4"
@@ -65,4 +71,29 @@ test "a letter's problems are worded for a user" {
     == "the lattice letter must be one of P, A, B, C, I, R and F"
   expect "{GroupProblem.centred_otherwise}"
     == "the group is already centred otherwise than by the lattice letter"
+}
+
+// The rest of this file compares random lists with the plain model.
+
+fn expect_model_whole_list(list: [Operation], letter: Str) {
+  expected = whole_list(models_of(list), letter) catch problem {
+    expect Group.from_short_list(list, letter) fails found and found == problem
+    return
+  }
+
+  expect models_of(Group.from_short_list(list, letter).operations()) == expected
+}
+
+test "a short list and a letter are judged as the model says" (seed: Int, recipe: Recipe) {
+  set_time_limit(120s)
+  var rng = random.new(seed), list = List<Operation>()
+
+  // As in a table, most of the operations with a matrix that's already listed are left out.
+  for operation in draw_group(edit rng, recipe).operations() {
+    is_new = list.all(listed => listed.rotation() != operation.rotation())
+    if is_new or rng.below(20) == 0 { list.push(operation) }
+  }
+
+  if rng.below(2) == 0 { damage(edit list, edit rng) }
+  for letter in "P A B C I R F H".words() { expect_model_whole_list(list, letter) }
 }

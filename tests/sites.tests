@@ -1,3 +1,4 @@
+// Worked examples of expanding an atom. expanding.tests has the comparisons with the plain model.
 import seitz { AtomProblem, Expansion, Group, identity }
 import ./samples { generated, listed, p21_c, parsed, rock_salt }
 
