@@ -3,13 +3,7 @@
 # one still shows that a program with no use for groups builds. This one also runs the largest
 # inputs: a million generators or entries, and centring and 100,000 atoms in a group of 192.
 set -eu
-
-package=$PWD
-program=$(mktemp -d)
-trap 'rm -rf "$program"' EXIT
-cd "$program"
-mkdir src
-cp "$package/package.stet" .
+. test/common/importing.sh
 
 cat > src/main.stet <<'END'
 must be proved
@@ -80,12 +74,7 @@ fn main() {
 END
 
 # A call that's added to the package has to be added above too.
-for call in $(sed -nE 's/^pub (inline )?fn (Group|Expansion)\.([a-z0-9_]+).*/\3/p' "$package/groups.stet" "$package/sites.stet"); do
-  grep -q "\.$call(" src/main.stet || { echo "the program doesn't call $call"; exit 1; }
-done
-
-stet add "$package" crystal/seitz
-stet release
+release_calling $(sed -nE 's/^pub (inline )?fn (Group|Expansion)\.([a-z0-9_]+).*/\3/p' "$package"/*.stet)
 
 rock_salt='-y,x,z z,x,y -x,-y,-z x,y+1/2,z+1/2'
 out/main "$rock_salt" x+y,y,z x+32767y,y,z -x,-y,-z x+1/24,y,z "$rock_salt" > answers

@@ -3,13 +3,7 @@
 # call runs. An importer proves that again, and may assume less than the package does, so no proof
 # in this folder can stand in for this.
 set -eu
-
-package=$PWD
-program=$(mktemp -d)
-trap 'rm -rf "$program"' EXIT
-cd "$program"
-mkdir src
-cp "$package/package.stet" .
+. test/common/importing.sh
 
 cat > src/main.stet <<'END'
 must be proved
@@ -41,12 +35,7 @@ fn main() {
 END
 
 # A call that's added to the package has to be added above too.
-for call in $(sed -nE 's/^pub (inline |simd )?fn (Operation\.)?([a-z0-9_]+).*/\3/p' "$package/seitz.stet"); do
-  grep -q "\.$call(" src/main.stet || { echo "the program doesn't call $call"; exit 1; }
-done
-
-stet add "$package" crystal/seitz
-stet release
+release_calling $(sed -nE 's/^pub (inline |simd )?fn (Operation\.)?([a-z0-9_]+).*/\3/p' "$package/seitz.stet")
 
 out/main -y,x-y,z+1/4 x+100y,y,z x+1/5,y,z > answers
 diff - answers <<'END'
