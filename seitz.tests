@@ -95,6 +95,12 @@ test "applying moves a point, and doesn't bring it back into the cell" {
   expect parse("-x+1/3,-y+2/3,z").apply([0.0, 0.0, 0.0]) == [1.0 / 3.0, 2.0 / 3.0, 0.0]
 }
 
+test "one coordinate that's NaN or infinite spoils all three of the image's" {
+  expect identity().apply([F64.nan(), 0.25, 0.5]).all(coordinate => coordinate.is_nan())
+  [x, y, z] = identity().apply([0.25, F64.infinity(), 0.5])
+  expect x.is_nan() and y == F64.infinity() and z.is_nan()
+}
+
 test "applying agrees with the model" (recipe: Recipe, x: i8, y: i8, z: i8) {
   operation = operation_of(recipe.model())
   plain = Model { ..recipe.model(), translation: operation.translation() }

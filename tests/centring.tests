@@ -1,6 +1,7 @@
 // Centring a group by its lattice letter.
 import random
-import seitz { CentringProblem, Expansion, Group, parse }
+import seitz { CentringProblem, Group, parse }
+import ./atoms { expanded, expect_sites }
 import ./conversions { models_of }
 import ./group_model { centred }
 import ./operation_model { Recipe }
@@ -25,13 +26,14 @@ test "C2/c is numbered as in the tables" {
 }
 
 test "a centred group expands atoms" {
-  var atom = Expansion.new()
-  atom.expand(listed(c2_c_short_list).centred("C"), [0.0, 0.3, 0.25], 0.001)
+  atom = expanded(listed(c2_c_short_list).centred("C"), [0.0, 0.3, 0.25])
   expect atom.site_symmetry().size == 2
-  expect atom.sites().map(site => Int(site.position)) == [0, 2, 4, 6]
-  for k, point in [[0.0, 0.3, 0.25], [0.0, 0.7, 0.75], [0.5, 0.8, 0.25], [0.5, 0.2, 0.75]] {
-    for i in 0..3 { expect (atom.sites()[k].point[i] - point[i]).abs() < 1e-15 }
-  }
+  expect_sites(atom, [
+    (0, [0.0, 0.3, 0.25]),
+    (2, [0.0, 0.7, 0.75]),
+    (4, [0.5, 0.8, 0.25]),
+    (6, [0.5, 0.2, 0.75]),
+  ])
 }
 
 test "the identity alone gains the letter's vectors" {

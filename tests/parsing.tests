@@ -79,6 +79,22 @@ test "the first fault is reported, and a term's form is judged before its number
   expect parse("9223372036854775807x+1 x,y,z") fails :bad_syntax(23)
 }
 
+test "the matrix is judged last, and its size before its determinant" {
+  expect parse("x,x,z+1/5") fails :bad_translation(6)
+  expect parse("x,x,z,") fails :bad_syntax(5)
+  expect parse("x+40000y,x+40000y,z") fails :too_large
+}
+
+test "a number's size is judged before its value" {
+  expect parse("x+99999999999999999999/0,y,z") fails :number_too_large(2)
+}
+
+test "coefficients are added from left to right" {
+  expect parse("9223372036854775807x-9223372036854775807x+x,y,z") == identity()
+  expect parse("-9223372036854775807x-x+9223372036854775807x+2x,y,z") == identity()
+  expect parse("9223372036854775807x+x-9223372036854775807x,y,z") fails :number_too_large(21)
+}
+
 test "a fraction is accepted exactly when it's a multiple of 1/24" {
   for denominator in 0..=100 {
     for numerator in 0..=100 {

@@ -1,27 +1,14 @@
 // Worked examples of expanding an atom. expanding.tests has the comparisons with the plain model.
 import seitz { AtomProblem, Expansion, Group, identity }
+import ./atoms { expanded, expect_sites }
 import ./samples { generated, listed, p21_c, parsed, rock_salt }
 
 const magnesium = "-x,-y,-z x-y,x,z+1/2 y,x,-z"
-
-fn expanded(group: Group, point: [F64; 3], tolerance: F64 = 0.001) -> Expansion {
-  var atom = Expansion.new()
-  atom.expand(group, point, tolerance)
-  atom
-}
 
 // The number of operations in the site symmetry, and the multiplicity.
 fn counts(atom: Expansion) -> (Int, Int) { (atom.site_symmetry().size, atom.sites().size) }
 
 fn points(atom: Expansion) -> List<[F64; 3]> { atom.sites().map(site => site.point) }
-
-fn expect_sites(atom: Expansion, expected: [(Int, [F64; 3])]) {
-  expect atom.sites().size == expected.size
-  for k, (position, point) in expected {
-    expect atom.sites()[k].position == position
-    for i in 0..3 { expect (atom.sites()[k].point[i] - point[i]).abs() < 1e-15 }
-  }
-}
 
 test "rock salt's special and general positions" {
   group = generated(rock_salt)
@@ -177,6 +164,16 @@ test "a tolerance that a pure translation is within is refused" {
   expect counts(expanded(group, [0.0, 0.0, 0.0], 0.04)) == (1, 24)
   expect expanded(group, [0.0, 0.0, 0.0], 0.05) fails :too_coarse
   expect expanded(group, [0.0, F64.nan(), 0.0], 0.05) fails :bad_point
+}
+
+test "a pure translation is refused as a product, even if it moves the atom too far itself" {
+  group = generated("-x,y,z -x+1/12,y,z")
+  point = [0.02, 0.0, 0.0]
+  expect group.operations().size == 24
+  expect counts(expanded(group, point, 0.03)) == (1, 24)
+  expect counts(expanded(group, point, 0.04)) == (2, 12)
+  expect expanded(group, point, 0.04).site_symmetry() == parsed("x,y,z -x,y,z")
+  expect expanded(group, point, 0.05) fails :too_coarse
 }
 
 test "the tolerance's limits are accepted" {
