@@ -3,7 +3,7 @@
 part proofs/groups, proofs/centring
 
 import ./algebra { gives, is_pure_translation }
-import ./lattice { are_inside_cell, centring_vectors, has_each_sum, is_sum }
+import ./lattice { are_inside_cell, centring_vectors, has_each_sum, is_vector_sum }
 import ./matrix { Vector }
 import ./problem { CentringProblem, GroupProblem }
 import ./seitz { Operation, identity }
@@ -20,11 +20,11 @@ pub type Group { members: Members, products: Products }
 
 // Row i and column j hold the position of the operation that does j and then i. Making a group
 // has to find each of these anyway, and keeping them saves every atom from searching for them.
-type Products = [[Entry; max_order]; max_order]
+type Products = [[StoredPosition; max_order]; max_order]
 
 // A position in one byte. With the range in its type, an importer's proof that `expand` never
 // panics doesn't depend on what's in the table.
-type Entry = u8 where it < max_order
+type StoredPosition = u8 where it < max_order
 
 // A list that doesn't use the heap.
 type Members { slots: [Operation; max_order], size: Size } where size <= max_order
@@ -57,7 +57,7 @@ pub fn Group.from_generators(generators: [Operation]) -> Group fails GroupProble
   }
 
   // Each operation in turn is composed with itself and the earlier ones, in both orders.
-  var products = [[Entry(0); max_order]; max_order], done = 0
+  var products = [[StoredPosition(0); max_order]; max_order], done = 0
   while done < members.size {
     invariant first_members(generators).is_prefix_of(members.list())
     invariant is_needed(members.list(), generators), are_different(members.list())
@@ -67,13 +67,14 @@ pub fn Group.from_generators(generators: [Operation]) -> Group fails GroupProble
     for other in 0..done + 1 {
       invariant done < members.size and is_filled(members.list(), products, done)
       invariant every k in 0..other {
-        is_entry(members.list(), products, done, k) and is_entry(members.list(), products, k, done)
+        records_product(members.list(), products, done, k)
+          and records_product(members.list(), products, k, done)
       }
 
       proof product_is_needed(members.list(), generators, done, other)
-      products[done][other] = Entry(members.include_product(done, other))
+      products[done][other] = StoredPosition(members.include_product(done, other))
       proof product_is_needed(members.list(), generators, other, done)
-      products[other][done] = Entry(members.include_product(other, done))
+      products[other][done] = StoredPosition(members.include_product(other, done))
     }
 
     done += 1
@@ -109,17 +110,17 @@ pub fn Group.from_list(operations: [Operation]) -> Group fails GroupProblem {
     if members.include(operation) != at { fail :repeated(at) }
   }
 
-  var products = [[Entry(0); max_order]; max_order]
+  var products = [[StoredPosition(0); max_order]; max_order]
   for i, second in operations {
     for j, first in operations {
       invariant every a in 0..i {
-        every b in 0..operations.size { is_entry(operations, products, a, b) }
+        every b in 0..operations.size { records_product(operations, products, a, b) }
       }
 
       proof gap_is_first(operations, products, i, j)
       product = product_of(second, first) else fail :not_closed(i, j)
       position = operations.find(product) else fail :not_closed(i, j)
-      products[i][j] = Entry(position)
+      products[i][j] = StoredPosition(position)
     }
   }
 
@@ -252,7 +253,7 @@ internal inline fn Group.operation_at(self, position: Position) -> Operation {
 // The position of the operation that does the one at j and then the one at i.
 internal inline fn Group.product_at(self, i: Position, j: Position) -> Position {
   proved require i < @operations().size, j < @operations().size
-  claim result == @times(i, j)
+  claim result == @table_at(i, j)
 
   @products[i][j]
 }
@@ -356,7 +357,7 @@ pub spec fn is_closed(list: [Operation]) -> Bool {
 }
 
 // Whether the table is right at row i and column j.
-spec fn is_entry(list: [Operation], products: Products, i: Int, j: Int) -> Bool {
+spec fn records_product(list: [Operation], products: Products, i: Int, j: Int) -> Bool {
   0 <= i < list.size <= max_order
     and 0 <= j < list.size
     and products[i][j] < list.size
@@ -366,12 +367,12 @@ spec fn is_entry(list: [Operation], products: Products, i: Int, j: Int) -> Bool 
 // Whether the table is right in its first `count` rows and columns.
 spec fn is_filled(list: [Operation], products: Products, count: Int) -> Bool {
   every i in 0..count {
-    every j in 0..count { is_entry(list, products, i, j) }
+    every j in 0..count { records_product(list, products, i, j) }
   }
 }
 
-// `product_at`, for any two numbers.
-internal spec fn Group.times(self, i: Int, j: Int) -> Int {
+// What the table holds at row i and column j. This is `product_at`, for any two numbers.
+internal spec fn Group.table_at(self, i: Int, j: Int) -> Int {
   if 0 <= i < max_order and 0 <= j < max_order { @products[i][j] } else { 0 }
 }
 
@@ -381,7 +382,7 @@ pub spec fn is_subgroup(group: Group, positions: [Int]) -> Bool {
     and positions.all_distinct(p => p)
     and (every p in positions { 0 <= p < group.operations().size })
     and every i in positions {
-      every j in positions { positions.has(group.times(i, j)) }
+      every j in positions { positions.has(group.table_at(i, j)) }
     }
 }
 

@@ -38,11 +38,11 @@ pub spec fn are_inside_cell(vectors: [Vector]) -> Bool {
 pub spec fn has_each_sum(vectors: [Vector]) -> Bool {
   every u in vectors {
     every v in vectors {
-      is_sum(u, v, [0, 0, 0]) or any w in vectors { is_sum(u, v, w) }
+      is_vector_sum(u, v, [0, 0, 0]) or any w in vectors { is_vector_sum(u, v, w) }
     }
   }
 }
 
-pub spec fn is_sum(u: Vector, v: Vector, sum: Vector) -> Bool {
+pub spec fn is_vector_sum(u: Vector, v: Vector, sum: Vector) -> Bool {
   every i in 0..3 { (u[i] + v[i]).floor_mod(24) == sum[i] }
 }

@@ -103,10 +103,10 @@ pub inline fn product(a: Matrix, b: Matrix) -> Matrix {
   claim is_product(a, b, result)
 
   columns = transposed(b)
-  [times(columns, a[0]), times(columns, a[1]), times(columns, a[2])]
+  [times_vector(columns, a[0]), times_vector(columns, a[1]), times_vector(columns, a[2])]
 }
 
-pub inline fn times(m: Matrix, v: Vector) -> Vector {
+pub inline fn times_vector(m: Matrix, v: Vector) -> Vector {
   proved require entries_fit(m), are_entries(v)
 
   [dot(m[0], v), dot(m[1], v), dot(m[2], v)]

@@ -35,7 +35,7 @@ const white_space = ascii_set(" \t\r\n")
 data Term { column: Column, value: Int, end: Size }
 
 // Whether a row that was read is this sum, apart from whole lattice translations.
-pub spec fn is_sum(row: Row, sum: Sum) -> Bool {
+pub spec fn row_matches(row: Row, sum: Sum) -> Bool {
   row[0] == sum.x
     and row[1] == sum.y
     and row[2] == sum.z

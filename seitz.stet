@@ -232,7 +232,7 @@ fn compose_large(second: Operation, first: Operation) -> Operation fails Problem
   rotation = matrix.product(second.rotation(), first.rotation())
   if not matrix.fits(rotation) or not matrix.fits(matrix.cofactors(rotation)) { fail :too_large }
   proof matrix.determinants_multiply(second.rotation(), first.rotation(), rotation)
-  turned = matrix.times(second.rotation(), first.translation())
+  turned = matrix.times_vector(second.rotation(), first.translation())
   own = second.translation()
   pack(rotation, [turned[0] + own[0], turned[1] + own[1], turned[2] + own[2]])
 }
@@ -241,7 +241,7 @@ fn invert_large(operation: Operation) -> Operation {
   claim is_inverse(operation, result)
 
   rotation = matrix.inverse(operation.rotation())
-  turned = matrix.times(rotation, operation.translation())
+  turned = matrix.times_vector(rotation, operation.translation())
   pack(rotation, [-turned[0], -turned[1], -turned[2]])
 }
 

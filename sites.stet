@@ -10,7 +10,7 @@ import ./algebra { gives, is_pure_translation }
 import ./groups { Group, Position, has_all, is_closed, is_subgroup, max_order }
 import ./problem { AtomProblem }
 import ./seitz { Operation, identity }
-import ./subgroups { Subset, has_each, is_first, is_first_of_coset }
+import ./subgroups { Subset, has_operations_at, starts_coset, is_first_of_coset }
 
 pub const min_tolerance = 0.000001
 pub const max_tolerance = 0.1
@@ -120,7 +120,8 @@ fn Expansion.write_symmetry(edit self, group: Group, symmetry: Subset) {
     if symmetry.positions().has(position) { not is_pure_translation(operation) }
   }
 
-  claim @site_symmetry() == in_order(group, symmetry.positions(), group.operations().size)
+  claim @site_symmetry()
+    == subgroup_operations(group, symmetry.positions(), group.operations().size)
 
   @symmetry_count = 0
   for position, operation in group.operations() {
@@ -133,7 +134,7 @@ fn Expansion.write_symmetry(edit self, group: Group, symmetry: Subset) {
 fn Expansion.write_sites(edit self, group: Group, symmetry: Subset, atom: [F64; 3]) {
   proved require is_subgroup(group, symmetry.positions())
   claim @sites().map(site => site.position)
-    == firsts(group, symmetry.positions(), group.operations().size)
+    == coset_starts(group, symmetry.positions(), group.operations().size)
   claim are_images(@sites(), group, atom)
   claim identical(@site_symmetry(), (old self).site_symmetry())
 

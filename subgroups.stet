@@ -57,9 +57,10 @@ pub fn Subset.close(edit self, group: Group) {
     decreases max_order - done
 
     for other in 0..done + 1 {
-      invariant done < @size, has_products(group, @positions(), done)
+      invariant done < @size, has_product_positions(group, @positions(), done)
       invariant every k in 0..other {
-        has_product(group, @positions(), done, k) and has_product(group, @positions(), k, done)
+        has_product_position(group, @positions(), done, k)
+          and has_product_position(group, @positions(), k, done)
       }
 
       proof product_follows(group, @positions(), seeds, done, other)
@@ -75,19 +76,19 @@ pub fn Subset.close(edit self, group: Group) {
 // Whether doing one of the subgroup's operations and then g never gives one that's before g.
 pub inline fn is_first_of_coset(group: Group, subgroup: Subset, g: Position) -> Bool {
   proved require is_subgroup(group, subgroup.positions()), g < group.operations().size
-  claim result == is_first(group, subgroup.positions(), g)
+  claim result == starts_coset(group, subgroup.positions(), g)
 
   subgroup.positions().all(h => group.product_at(g, h) >= g)
 }
 
 // The claims above are written in terms of these definitions, which are never compiled.
 
-pub spec fn is_first(group: Group, subgroup: [Int], g: Int) -> Bool {
-  every h in subgroup { group.times(g, h) >= g }
+pub spec fn starts_coset(group: Group, subgroup: [Int], g: Int) -> Bool {
+  every h in subgroup { group.table_at(g, h) >= g }
 }
 
 // Whether `other` has the operation at each of these positions in `group`.
-pub spec fn has_each(other: Group, group: Group, positions: [Int]) -> Bool {
+pub spec fn has_operations_at(other: Group, group: Group, positions: [Int]) -> Bool {
   every p in positions {
     0 <= p < group.operations().size and other.operations().has(group.operations()[p])
   }
@@ -96,6 +97,6 @@ pub spec fn has_each(other: Group, group: Group, positions: [Int]) -> Bool {
 // Whether these are positions in the group, and every group that has the seeds has them too.
 pub spec fn follows_from(group: Group, positions: [Int], seeds: [Int]) -> Bool {
   (every p in positions { 0 <= p < group.operations().size }) and every other: Group {
-    if has_each(other, group, seeds) { has_each(other, group, positions) }
+    if has_operations_at(other, group, seeds) { has_operations_at(other, group, positions) }
   }
 }

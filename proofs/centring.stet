@@ -73,7 +73,7 @@ proof fn shift_stays_inside(
   centring_has(operations, vectors, member)
   if vectors.first_where(u => operations.any(a => a.translated(u) == member)) is some(u)
       and operations.first_where(a => a.translated(u) == member) is some(origin) {
-    if vectors.first_where(w => is_sum(u, v, w)) is some(w) {
+    if vectors.first_where(w => is_vector_sum(u, v, w)) is some(w) {
       // Adding u and then v gives what w made of the same old operation.
       shifts_add(origin, u, v, w)
     } else {
@@ -116,19 +116,19 @@ proof fn translation_is_a_vector(operations: [Operation], vectors: [Vector], mem
       and operations.first_where(a => a.translated(v) == member) is some(origin) {
     if origin == identity() {
       prove member.translation() == v
-    } else if vectors.first_where(w => is_sum(origin.translation(), v, w)) is some(w) {
+    } else if vectors.first_where(w => is_vector_sum(origin.translation(), v, w)) is some(w) {
       prove member.translation() == w
     } else {
       prove is_pure_translation(origin)
       prove vectors.has(origin.translation())
-      prove is_sum(origin.translation(), v, [0, 0, 0])
+      prove is_vector_sum(origin.translation(), v, [0, 0, 0])
       same_by_meaning(member, identity())
     }
   }
 }
 
 proof fn shifts_add(operation: Operation, u: Vector, v: Vector, sum: Vector) {
-  require is_sum(u, v, sum)
+  require is_vector_sum(u, v, sum)
   claim operation.translated(u).translated(v) == operation.translated(sum)
 
   same_by_meaning(operation.translated(u).translated(v), operation.translated(sum))

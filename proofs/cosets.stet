@@ -2,46 +2,46 @@
 // equally, which is Lagrange's theorem.
 part of subgroups
 
-spec fn has_product(group: Group, positions: [Int], i: Int, j: Int) -> Bool {
+spec fn has_product_position(group: Group, positions: [Int], i: Int, j: Int) -> Bool {
   0 <= i < positions.size
     and 0 <= j < positions.size
-    and positions.has(group.times(positions[i], positions[j]))
+    and positions.has(group.table_at(positions[i], positions[j]))
 }
 
 // Whether the list has each product of its first `count` items.
-spec fn has_products(group: Group, positions: [Int], count: Int) -> Bool {
+spec fn has_product_positions(group: Group, positions: [Int], count: Int) -> Bool {
   every i in 0..count {
-    every j in 0..count { has_product(group, positions, i, j) }
+    every j in 0..count { has_product_position(group, positions, i, j) }
   }
 }
 
 proof fn product_follows(group: Group, positions: [Int], seeds: [Int], i: Int, j: Int) {
   require follows_from(group, positions, seeds), 0 <= i < positions.size, 0 <= j < positions.size
-  claim follows_from(group, positions + [group.times(positions[i], positions[j])], seeds)
+  claim follows_from(group, positions + [group.table_at(positions[i], positions[j])], seeds)
 
   list = group.operations()
   a = positions[i]
   b = positions[j]
-  groups.times_gives(group, a, b)
+  groups.table_gives(group, a, b)
   prove every other: Group {
-    if has_each(other, group, seeds) { other.operations().has(list[group.times(a, b)]) }
+    if has_operations_at(other, group, seeds) { other.operations().has(list[group.table_at(a, b)]) }
   } by {
-    groups.has_this_product(other, list[a], list[b], list[group.times(a, b)])
+    groups.has_this_product(other, list[a], list[b], list[group.table_at(a, b)])
   }
 }
 
 // The lowest position among the products of g with the subgroup's operations.
 spec fn first_in_coset(group: Group, subgroup: [Int], g: Int) -> Int {
-  claim every h in subgroup { result <= group.times(g, h) }
-  claim subgroup.size == 0 or any h in subgroup { result == group.times(g, h) }
+  claim every h in subgroup { result <= group.table_at(g, h) }
+  claim subgroup.size == 0 or any h in subgroup { result == group.table_at(g, h) }
 
   last = subgroup.last() else return 0
-  if subgroup.size == 1 { return group.times(g, last) }
-  min(first_in_coset(group, subgroup[..subgroup.size - 1], g), group.times(g, last))
+  if subgroup.size == 1 { return group.table_at(g, last) }
+  min(first_in_coset(group, subgroup[..subgroup.size - 1], g), group.table_at(g, last))
 }
 
 spec fn is_in_coset(group: Group, subgroup: [Int], g: Int, x: Int) -> Bool {
-  any h in subgroup { group.times(g, h) == x }
+  any h in subgroup { group.table_at(g, h) == x }
 }
 
 proof fn in_own_coset(group: Group, subgroup: [Int], g: Int) {
@@ -51,8 +51,8 @@ proof fn in_own_coset(group: Group, subgroup: [Int], g: Int) {
   list = group.operations()
   groups.subgroup_has_identity(group, subgroup)
   if subgroup.first_where(p => list[p] == seitz.identity()) is some(e) {
-    groups.times_gives(group, g, e)
-    algebra.only_one_product(list[g], list[e], list[g], list[group.times(g, e)])
+    groups.table_gives(group, g, e)
+    algebra.only_one_product(list[g], list[e], list[g], list[group.table_at(g, e)])
   }
 }
 
@@ -63,15 +63,15 @@ proof fn cosets_agree(group: Group, subgroup: [Int], g: Int, x: Int, y: Int) {
   claim 0 <= x < group.operations().size
   claim is_in_coset(group, subgroup, g, y) == is_in_coset(group, subgroup, x, y)
 
-  if subgroup.first_where(h => group.times(g, h) == x) is some(h) {
-    if subgroup.first_where(k => group.times(x, k) == y) is some(k) {
-      groups.times_associates(group, g, h, k)
+  if subgroup.first_where(h => group.table_at(g, h) == x) is some(h) {
+    if subgroup.first_where(k => group.table_at(x, k) == y) is some(k) {
+      groups.table_associates(group, g, h, k)
     }
 
-    if subgroup.first_where(k => group.times(g, k) == y) is some(k) {
+    if subgroup.first_where(k => group.table_at(g, k) == y) is some(k) {
       groups.row_is_complete(group, subgroup, h, k)
-      if subgroup.first_where(m => group.times(h, m) == k) is some(m) {
-        groups.times_associates(group, g, h, m)
+      if subgroup.first_where(m => group.table_at(h, m) == k) is some(m) {
+        groups.table_associates(group, g, h, m)
       }
     }
   }
@@ -83,14 +83,14 @@ proof fn first_is_shared(group: Group, subgroup: [Int], g: Int, x: Int) {
     0 <= x < group.operations().size
   claim 0 <= first_in_coset(group, subgroup, x) < group.operations().size
   claim (first_in_coset(group, subgroup, x) == g)
-    == (is_first(group, subgroup, g) and is_in_coset(group, subgroup, g, x))
+    == (starts_coset(group, subgroup, g) and is_in_coset(group, subgroup, g, x))
 
   first = first_in_coset(group, subgroup, x)
   in_own_coset(group, subgroup, g)
   in_own_coset(group, subgroup, x)
   cosets_agree(group, subgroup, x, first, x)
-  prove every h in subgroup { group.times(first, h) >= first } by {
-    cosets_agree(group, subgroup, x, first, group.times(first, h))
+  prove every h in subgroup { group.table_at(first, h) >= first } by {
+    cosets_agree(group, subgroup, x, first, group.table_at(first, h))
   }
 
   if is_in_coset(group, subgroup, g, x) {
@@ -116,11 +116,11 @@ proof fn coset_size(group: Group, subgroup: [Int], g: Int) {
 
   spec all = range_list(0, group.operations().size)
   claim all.count(x => first_in_coset(group, subgroup, x) == g)
-    == if is_first(group, subgroup, g) { subgroup.size } else { 0 }
+    == if starts_coset(group, subgroup, g) { subgroup.size } else { 0 }
 
-  coset = subgroup.map(h => group.times(g, h))
+  coset = subgroup.map(h => group.table_at(g, h))
   prove every x in all {
-    (first_in_coset(group, subgroup, x) == g) == (is_first(group, subgroup, g) and coset.has(x))
+    (first_in_coset(group, subgroup, x) == g) == (starts_coset(group, subgroup, g) and coset.has(x))
   } by {
     first_is_shared(group, subgroup, g, x)
   }
@@ -132,7 +132,7 @@ proof fn coset_size(group: Group, subgroup: [Int], g: Int) {
 
 // The number of cosets that begin below a position.
 pub spec fn cosets_before(group: Group, subgroup: [Int], end: Int) -> Int {
-  range_list(0, end).count(g => is_first(group, subgroup, g))
+  range_list(0, end).count(g => starts_coset(group, subgroup, g))
 }
 
 proof fn cosets_add_up(group: Group, subgroup: [Int], end: Int) {

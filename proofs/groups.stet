@@ -12,74 +12,82 @@ proof fn sizes_compare(part: [Operation], whole: [Operation]) {
 proof fn gap_is_first(list: [Operation], products: Products, i: Int, j: Int) {
   require 0 <= i < list.size, 0 <= j < list.size
   require every a in 0..i {
-    every b in 0..list.size { is_entry(list, products, a, b) }
+    every b in 0..list.size { records_product(list, products, a, b) }
   }
 
-  require every b in 0..j { is_entry(list, products, i, b) }
+  require every b in 0..j { records_product(list, products, i, b) }
   claim if not has_product(list, i, j) { is_first_gap(list, i, j) and not is_closed(list) }
 }
 
-pub proof fn times_gives(group: Group, i: Int, j: Int) {
+pub proof fn table_gives(group: Group, i: Int, j: Int) {
   spec list = group.operations()
 
   require 0 <= i < group.operations().size, 0 <= j < group.operations().size
 
-  claim 0 <= group.times(i, j) < list.size and gives(list[i], list[j], list[group.times(i, j)])
+  claim 0 <= group.table_at(i, j) < list.size
+    and gives(list[i], list[j], list[group.table_at(i, j)])
 }
 
-pub proof fn times_associates(group: Group, i: Int, j: Int, k: Int) {
+pub proof fn table_associates(group: Group, i: Int, j: Int, k: Int) {
   require 0 <= i < group.operations().size,
     0 <= j < group.operations().size,
     0 <= k < group.operations().size
-  claim group.times(group.times(i, j), k) == group.times(i, group.times(j, k))
+  claim group.table_at(group.table_at(i, j), k) == group.table_at(i, group.table_at(j, k))
 
   list = group.operations()
-  ij = group.times(i, j)
-  jk = group.times(j, k)
-  times_gives(group, i, j)
+  ij = group.table_at(i, j)
+  jk = group.table_at(j, k)
+  table_gives(group, i, j)
   algebra.composing_associates(
     list[i],
     list[j],
     list[k],
     list[ij],
     list[jk],
-    list[group.times(ij, k)],
+    list[group.table_at(ij, k)],
   )
-  algebra.only_one_product(list[i], list[jk], list[group.times(ij, k)], list[group.times(i, jk)])
+  algebra.only_one_product(
+    list[i],
+    list[jk],
+    list[group.table_at(ij, k)],
+    list[group.table_at(i, jk)],
+  )
 }
 
-pub proof fn times_cancels(group: Group, i: Int, j: Int, k: Int) {
+pub proof fn table_cancels(group: Group, i: Int, j: Int, k: Int) {
   require 0 <= i < group.operations().size,
     0 <= j < group.operations().size,
     0 <= k < group.operations().size
-  claim if group.times(i, j) == group.times(i, k) { j == k }
+  claim if group.table_at(i, j) == group.table_at(i, k) { j == k }
 
   list = group.operations()
-  times_gives(group, i, k)
-  if group.times(i, j) == group.times(i, k) {
-    algebra.composing_cancels(list[i], list[j], list[k], list[group.times(i, j)])
+  table_gives(group, i, k)
+  if group.table_at(i, j) == group.table_at(i, k) {
+    algebra.composing_cancels(list[i], list[j], list[k], list[group.table_at(i, j)])
   }
 }
 
 // Composing one operation with each of a subgroup's gives different ones.
 pub proof fn coset_is_distinct(group: Group, positions: [Int], g: Int) {
   require is_subgroup(group, positions), 0 <= g < group.operations().size
-  claim positions.all_distinct(h => group.times(g, h))
+  claim positions.all_distinct(h => group.table_at(g, h))
 
   prove every i in 0..positions.size {
-    every j in 0..i { group.times(g, positions[i]) != group.times(g, positions[j]) }
+    every j in 0..i {
+      group.table_at(g, positions[i]) != group.table_at(g, positions[j])
+    }
   } by {
-    times_cancels(group, g, positions[i], positions[j])
+    table_cancels(group, g, positions[i], positions[j])
   }
 }
 
 // A row of a subgroup's table has no repeats, and so it has every member.
 pub proof fn row_is_complete(group: Group, positions: [Int], a: Int, b: Int) {
   require is_subgroup(group, positions), positions.has(a), positions.has(b)
-  claim any x in positions { group.times(a, x) == b }
+  claim any x in positions { group.table_at(a, x) == b }
 
   coset_is_distinct(group, positions, a)
-  pigeonhole(positions, x => group.times(a, x), positions)
+  pigeonhole(positions, x => group.table_at(a, x), positions)
 }
 
 pub proof fn subgroup_has_identity(group: Group, positions: [Int]) {
@@ -89,8 +97,8 @@ pub proof fn subgroup_has_identity(group: Group, positions: [Int]) {
   list = group.operations()
   a = positions[0]
   row_is_complete(group, positions, a, a)
-  if positions.first_where(x => group.times(a, x) == a) is some(x) {
-    times_gives(group, a, x)
+  if positions.first_where(x => group.table_at(a, x) == a) is some(x) {
+    table_gives(group, a, x)
     algebra.composing_cancels(list[a], list[x], identity(), list[a])
   }
 }
@@ -100,9 +108,9 @@ proof fn whole_is_subgroup(group: Group) {
 
   all = range_list(0, group.operations().size)
   prove every i in all {
-    every j in all { all.has(group.times(i, j)) }
+    every j in all { all.has(group.table_at(i, j)) }
   } by {
-    prove all[group.times(i, j)] == group.times(i, j)
+    prove all[group.table_at(i, j)] == group.table_at(i, j)
   }
 }
 
@@ -137,8 +145,8 @@ pub proof fn has_each_inverse(group: Group, a: Operation) {
   whole_is_subgroup(group)
   if list.find(a) is some(i) and list.find(identity()) is some(e) {
     row_is_complete(group, all, i, e)
-    if all.first_where(x => group.times(i, x) == e) is some(x) {
-      times_gives(group, i, x)
+    if all.first_where(x => group.table_at(i, x) == e) is some(x) {
+      table_gives(group, i, x)
       algebra.inverse_gives(a)
       algebra.composing_cancels(a, list[x], a.inverse(), identity())
     }

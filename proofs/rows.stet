@@ -3,8 +3,8 @@
 part of reader
 
 // Each term adds less than 24 to the translation, so that can't overflow however long the text is.
-spec fn is_sum_at(row: Row, sum: Sum, at: Int) -> Bool {
-  is_sum(row, sum) and -24 * at <= row[3] <= 24 * at
+spec fn row_matches_at(row: Row, sum: Sum, at: Int) -> Bool {
+  row_matches(row, sum) and -24 * at <= row[3] <= 24 * at
 }
 
 // Whether text[from..to] runs up to the next comma, or to the end if there's none.
@@ -15,12 +15,12 @@ spec fn is_rest_of_row(text: [u8], from: Int, to: Int) -> Bool {
 proof fn signed_term_agrees(text: [u8], at: Size, from: Size, end: Size, row: Row, sum: Sum) {
   require fits_in_memory(text)
   require at <= text.size, skip_space(text, at) == at, from == at + Int(has_sign_at(text, at))
-  require is_within_term(text, from, end), ends_term(text, end), is_sum_at(row, sum, at)
+  require is_within_term(text, from, end), ends_term(text, end), row_matches_at(row, sum, at)
 
   spec sign = if has_at(text, at, '-') { -1 } else { 1 }
   claim if term_meaning(trimmed(text[from..end])) is some(term)
       and with_term(sum, sign, term) is some(total) {
-    add_term(text, at, row) returns added and added.1 == end and is_sum_at(added.0, total, end)
+    add_term(text, at, row) returns added and added.1 == end and row_matches_at(added.0, total, end)
   } else if add_term(text, at, row) returns added {
     not ends_term(text, added.1)
   }
@@ -35,10 +35,10 @@ proof fn signed_term_agrees(text: [u8], at: Size, from: Size, end: Size, row: Ro
 
 proof fn terms_agree(text: [u8], at: Size, stop: Size, row: Row, sum: Sum) {
   require fits_in_memory(text)
-  require is_rest_of_row(text, at, stop), skip_space(text, at) == at, is_sum_at(row, sum, at)
+  require is_rest_of_row(text, at, stop), skip_space(text, at) == at, row_matches_at(row, sum, at)
   decreases stop - at
   claim if with_terms(sum, text[at..stop]) is some(total) {
-    rest_of_row(text, at, row) returns found and found.1 == stop and is_sum(found.0, total)
+    rest_of_row(text, at, row) returns found and found.1 == stop and row_matches(found.0, total)
   } else if rest_of_row(text, at, row) returns found {
     not ends_row(text, found.1)
   }
@@ -60,7 +60,7 @@ proof fn row_agrees(text: [u8], start: Size, stop: Size) {
   require fits_in_memory(text)
   require is_rest_of_row(text, start, stop)
   claim if row_meaning(text[start..stop]) is some(sum) {
-    read_row(text, start) returns found and found.1 == stop and is_sum(found.0, sum)
+    read_row(text, start) returns found and found.1 == stop and row_matches(found.0, sum)
   } else if read_row(text, start) returns found {
     not ends_row(text, found.1)
   }
@@ -72,7 +72,7 @@ proof fn row_agrees(text: [u8], start: Size, stop: Size) {
 pub proof fn rows_agree(text: [u8]) {
   require fits_in_memory(text)
   claim if text_meaning(text) is some(sums) {
-    read_rows(text) returns rows and every i in 0..3 { is_sum(rows[i], sums[i]) }
+    read_rows(text) returns rows and every i in 0..3 { row_matches(rows[i], sums[i]) }
   } else {
     read_rows(text) fails
   }
