@@ -5,6 +5,7 @@ part proofs/groups, proofs/centring
 import ./algebra { gives, is_pure_translation }
 import ./lattice { are_inside_cell, centring_vectors, has_each_sum, is_vector_sum }
 import ./matrix { Vector }
+import ./members { Members, with_member }
 import ./problem { CentringProblem, GroupProblem }
 import ./seitz { Operation, identity }
 
@@ -25,9 +26,6 @@ type Products = [[StoredPosition; max_order]; max_order]
 // A position in one byte. With the range in its type, an importer's proof that `expand` never
 // panics doesn't depend on what's in the table.
 type StoredPosition = u8 where it < max_order
-
-// A list that doesn't use the heap.
-type Members { slots: [Operation; max_order], size: Size } where size <= max_order
 
 // Makes the smallest group that has the generators. The identity comes first, then the generators
 // in their order, and then the other products.
@@ -72,9 +70,9 @@ pub fn Group.from_generators(generators: [Operation]) -> Group fails GroupProble
       }
 
       proof product_is_needed(members.list(), generators, done, other)
-      products[done][other] = StoredPosition(members.include_product(done, other))
+      products[done][other] = StoredPosition(include_product(edit members, done, other))
       proof product_is_needed(members.list(), generators, other, done)
-      products[other][done] = StoredPosition(members.include_product(other, done))
+      products[other][done] = StoredPosition(include_product(edit members, other, done))
     }
 
     done += 1
@@ -154,6 +152,8 @@ pub fn Group.from_short_list(operations: [Operation], letter: Str) -> Group fail
   claim never frees
 
   vectors = centring_vectors(letter) else fail :unknown_letter
+
+  // The list's own repeats are kept, so that `from_list` will report them. Centring adds none.
   var members = Members.of(operations) else fail :too_many
   for v, vector in vectors {
     invariant members.list() == with_centring(operations, vectors[..v])
@@ -258,57 +258,26 @@ internal inline fn Group.product_at(self, i: Position, j: Position) -> Position 
   @products[i][j]
 }
 
-fn Members.new() -> Members { Members { slots: [identity(); max_order], size: 0 } }
-
-// Keeps any repeats. Returns none if there are too many operations.
-fn Members.of(operations: [Operation]) -> Members? {
-  claim (result is none) == (operations.size > max_order)
-  claim if result is some(members) { members.list() == operations }
-
-  if operations.size > max_order { return none }
-  var members = Members.new()
-  for at, operation in operations { members.slots[at] = operation }
-  members.size = operations.size
-  members
-}
-
-inline fn Members.list(self) -> [Operation] { @slots[..@size] }
-
-// Returns the operation's position, after adding it at the end if it's new.
-fn Members.include(edit self, operation: Operation) -> Position fails GroupProblem {
-  claim fails == (old @size == max_order and not (old self).list().has(operation))
-  claim if fails { fails :too_many and identical(self, old self) }
-  claim if succeeds {
-    @list() == with_member((old self).list(), operation)
-      and result < @size
-      and @list()[result] == operation
-  }
-
-  if @list().find(operation) is some(position) { return position }
-  if @size == max_order { fail :too_many }
-  @slots[@size] = operation
-  @size += 1
-  @size - 1
-}
-
 // Includes the operation that does the one at j and then the one at i.
-fn Members.include_product(edit self, i: Position, j: Position) -> Position fails GroupProblem {
-  proved require i < @size, j < @size
+fn include_product(edit members: Members, i: Position, j: Position) -> Position fails GroupProblem {
+  spec before = (old members).list()
+
+  proved require i < members.size, j < members.size
   claim if fails problem { problem is :too_many | :product_too_large }
   claim every product: Operation {
-    if gives(old @slots[i], old @slots[j], product) {
-      fails == (with_member((old self).list(), product).size > max_order)
-        and if succeeds { @list()[result] == product }
+    if gives(before[i], before[j], product) {
+      fails == (with_member(before, product).size > max_order)
+        and if succeeds { members.list()[result] == product }
     }
   }
 
   claim if succeeds {
-    result < @size
-      and gives(@list()[i], @list()[j], @list()[result])
-      and @list() == with_member((old self).list(), @list()[result])
+    result < members.size
+      and gives(members.list()[i], members.list()[j], members.list()[result])
+      and members.list() == with_member(before, members.list()[result])
   }
 
-  @include(product_of(@slots[i], @slots[j]) else fail :product_too_large)
+  members.include(product_of(members.slots[i], members.slots[j]) else fail :product_too_large)
 }
 
 // Whether one of the operations is a pure translation that isn't among the vectors.
@@ -436,8 +405,4 @@ pub spec fn with_shifted(list: [Operation], operations: [Operation], v: Vector) 
 
   last = operations.last() else return list
   with_member(with_shifted(list, operations[..operations.size - 1], v), last.translated(v))
-}
-
-pub spec fn with_member(list: [Operation], operation: Operation) -> [Operation] {
-  if list.has(operation) { list } else { list + [operation] }
 }
