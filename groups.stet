@@ -1,9 +1,9 @@
 // Groups of symmetry operations, in fixed records.
 
+part centring
 part proofs/groups, proofs/centring
 
 import ./algebra { gives, is_pure_translation }
-import ./lattice { are_inside_cell, centring_vectors, has_each_sum, is_vector_sum }
 import ./matrix { Vector }
 import ./members { Members, with_member }
 import ./problem { CentringProblem, GroupProblem }
@@ -125,88 +125,6 @@ pub fn Group.from_list(operations: [Operation]) -> Group fails GroupProblem {
   Group { members, products }
 }
 
-// Makes a group from a table's short list and its lattice letter, such as the F of Fdd2. The list
-// comes first, and then it comes again with each of the letter's vectors added, leaving out what's
-// already there. Only that whole list has to be closed, and a problem's positions are in it.
-pub fn Group.from_short_list(operations: [Operation], letter: Str) -> Group fails GroupProblem {
-  claim if centring_vectors(letter) is some(vectors) {
-    whole = with_centring(operations, vectors)
-    if operations.is_empty() {
-      fails :empty
-    } else if whole.size > max_order {
-      fails :too_many
-    } else if not are_different(whole) {
-      fails :repeated(at) and is_first_repeat(whole, at)
-    } else if not is_closed(whole) {
-      fails :not_closed(i, j) and is_first_gap(whole, i, j)
-    } else if is_centred_otherwise(operations, vectors) {
-      fails :centred_otherwise
-    } else {
-      succeeds and result.operations() == whole
-    }
-  } else {
-    fails :unknown_letter
-  }
-
-  claim never allocates
-  claim never frees
-
-  vectors = centring_vectors(letter) else fail :unknown_letter
-
-  // The list's own repeats are kept, so that `from_list` will report them. Centring adds none.
-  var members = Members.of(operations) else fail :too_many
-  for v, vector in vectors {
-    invariant members.list() == with_centring(operations, vectors[..v])
-
-    for at, operation in operations {
-      invariant members.list()
-        == with_shifted(with_centring(operations, vectors[..v]), operations[..at], vector)
-
-      proof centring_grows(operations, vectors, v, at)
-      _ = members.include(operation.translated(vector))
-    }
-  }
-
-  group = Group.from_list(members.list())
-  if members.size > operations.size and has_other_translation(operations, vectors) {
-    fail :centred_otherwise
-  }
-
-  group
-}
-
-// Returns the group with a lattice letter's centring, such as the C of C2/c. The old operations
-// come first, and then they come again with each of the letter's vectors added, without repeats.
-pub fn Group.centred(self, letter: Str) -> Group fails CentringProblem {
-  claim if succeeds { @operations().is_prefix_of(result.operations()) }
-  claim if centring_vectors(letter) is some(vectors) {
-    if with_centring(@operations(), vectors).size > max_order {
-      fails :too_many
-    } else if not is_closed(with_centring(@operations(), vectors)) {
-      fails :not_closed
-    } else if is_centred_otherwise(@operations(), vectors) {
-      fails :centred_otherwise
-    } else {
-      succeeds and result.operations() == with_centring(@operations(), vectors)
-    }
-  } else {
-    fails :unknown_letter
-  }
-
-  claim never allocates
-  claim never frees
-
-  Group.from_short_list(@operations(), letter) catch problem {
-    match problem {
-      :unknown_letter => fail :unknown_letter
-      :too_many => fail :too_many
-      :centred_otherwise => fail :centred_otherwise
-      // A group isn't empty and has no repeats, so this is all that's left.
-      else => fail :not_closed
-    }
-  }
-}
-
 pub inline fn Group.operations(self) -> [Operation] {
   claim 1 <= result.size <= 192, are_different(result), is_closed(result)
   claim never allocates
@@ -278,13 +196,6 @@ fn include_product(edit members: Members, i: Position, j: Position) -> Position 
   }
 
   members.include(product_of(members.slots[i], members.slots[j]) else fail :product_too_large)
-}
-
-// Whether one of the operations is a pure translation that isn't among the vectors.
-fn has_other_translation(operations: [Operation], vectors: [Vector]) -> Bool {
-  claim result == not has_only_translations(operations, vectors)
-
-  operations.any(each => each.is_pure_translation() and not vectors.has(each.translation()))
 }
 
 // Returns none if the product is too large.
@@ -375,34 +286,4 @@ pub spec fn first_members(generators: [Operation]) -> [Operation] {
 
   last = generators.last() else return [identity()]
   with_member(first_members(generators[..generators.size - 1]), last)
-}
-
-// The operations, and then for each vector in turn, the new ones that adding it to them gives.
-pub spec fn with_centring(operations: [Operation], vectors: [Vector]) -> [Operation] {
-  claim operations.is_prefix_of(result)
-  claim if are_different(operations) { are_different(result) }
-  claim if operations.is_empty() { result.is_empty() }
-
-  last = vectors.last() else return operations
-  with_shifted(with_centring(operations, vectors[..vectors.size - 1]), operations, last)
-}
-
-// Whether the vectors would add operations to a list that has some other pure translation.
-pub spec fn is_centred_otherwise(operations: [Operation], vectors: [Vector]) -> Bool {
-  with_centring(operations, vectors) != operations
-    and not has_only_translations(operations, vectors)
-}
-
-pub spec fn has_only_translations(operations: [Operation], vectors: [Vector]) -> Bool {
-  every operation in operations {
-    if is_pure_translation(operation) { vectors.has(operation.translation()) }
-  }
-}
-
-pub spec fn with_shifted(list: [Operation], operations: [Operation], v: Vector) -> [Operation] {
-  claim list.is_prefix_of(result)
-  claim if are_different(list) { are_different(result) }
-
-  last = operations.last() else return list
-  with_member(with_shifted(list, operations[..operations.size - 1], v), last.translated(v))
 }

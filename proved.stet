@@ -4,8 +4,7 @@
 must be proved
 
 import ./algebra { inverses_cancel, is_pure_translation, is_the_product, product_associates }
-import ./groups { Group }
-import ./lattice { centring_vectors }
+import ./groups { Group, centring_vectors }
 import ./matrix { Vector }
 import ./memory { fits_in_memory }
 import ./notation { is_bad_translation_at, is_parted_from_letter_at }
