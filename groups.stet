@@ -1,6 +1,9 @@
 // Groups of symmetry operations, in fixed records.
+//
+// This file has the record, its table of products and the calls that read them. Each way to make a
+// group is in a part: listing.stet, generating.stet and centring.stet.
 
-part generating, centring
+part listing, generating, centring
 part proofs/groups, proofs/generating, proofs/centring
 
 import ./algebra { gives, is_pure_translation }
@@ -8,6 +11,7 @@ import ./matrix { Vector }
 import ./members { Members, with_member }
 import ./problem { CentringProblem, GroupProblem }
 import ./seitz { Operation, identity }
+import ./subgroups { is_subgroup }
 
 // No space group has more operations than this in its conventional cell.
 pub const max_order = 192
@@ -26,50 +30,6 @@ type Products = [[StoredPosition; max_order]; max_order]
 // A position in one byte. With the range in its type, an importer's proof that `expand` never
 // panics doesn't depend on what's in the table.
 type StoredPosition = u8 where it < max_order
-
-// Makes a group from all of its operations, and keeps their order.
-pub fn Group.from_list(operations: [Operation]) -> Group fails GroupProblem {
-  claim if succeeds { result.operations() == operations }
-  claim if operations.is_empty() {
-    fails :empty
-  } else if operations.size > max_order {
-    fails :too_many
-  } else if not are_different(operations) {
-    fails :repeated(at) and is_first_repeat(operations, at)
-  } else if not is_closed(operations) {
-    fails :not_closed(i, j) and is_first_gap(operations, i, j)
-  } else {
-    succeeds
-  }
-
-  claim never allocates
-  claim never frees
-
-  if operations.is_empty() { fail :empty }
-  if operations.size > max_order { fail :too_many }
-  var members = Members.new()
-  for at, operation in operations {
-    invariant members.list() == operations[..at], are_different(members.list())
-
-    if members.include(operation) != at { fail :repeated(at) }
-  }
-
-  var products = [[StoredPosition(0); max_order]; max_order]
-  for i, second in operations {
-    for j, first in operations {
-      invariant every a in 0..i {
-        every b in 0..operations.size { records_product(operations, products, a, b) }
-      }
-
-      proof gap_is_first(operations, products, i, j)
-      product = product_of(second, first) else fail :not_closed(i, j)
-      position = operations.find(product) else fail :not_closed(i, j)
-      products[i][j] = StoredPosition(position)
-    }
-  }
-
-  Group { members, products }
-}
 
 pub inline fn Group.operations(self) -> [Operation] {
   claim 1 <= result.size <= 192, are_different(result), is_closed(result)
@@ -133,9 +93,9 @@ fn product_of(second: Operation, first: Operation) -> Operation? {
   second.compose(first) catch _ { return none }
 }
 
-// The claims above are written in terms of these definitions, which are never compiled. Those
-// that a type's claim or a `proved require` uses can't be in proofs/, since a program that trusts
-// the package isn't given that folder.
+// The claims here and in the parts are written in terms of these definitions, which are never
+// compiled. Those that a type's claim or a `proved require` uses can't be in proofs/, since a
+// program that trusts the package isn't given that folder.
 
 pub spec fn are_different(list: [Operation]) -> Bool {
   every i in 0..list.size {
@@ -178,28 +138,4 @@ spec fn is_filled(list: [Operation], products: Products, count: Int) -> Bool {
 // What the table holds at row i and column j. This is `product_at`, for any two numbers.
 internal spec fn Group.table_at(self, i: Int, j: Int) -> Int {
   if 0 <= i < max_order and 0 <= j < max_order { @products[i][j] } else { 0 }
-}
-
-// Different positions in the group, whose operations are closed under composing.
-pub spec fn is_subgroup(group: Group, positions: [Int]) -> Bool {
-  positions.size > 0
-    and positions.all_distinct(p => p)
-    and (every p in positions { 0 <= p < group.operations().size })
-    and every i in positions {
-      every j in positions { positions.has(group.table_at(i, j)) }
-    }
-}
-
-pub spec fn is_first_repeat(list: [Operation], at: Int) -> Bool {
-  0 <= at < list.size and list[..at].has(list[at]) and are_different(list[..at])
-}
-
-pub spec fn is_first_gap(list: [Operation], i: Int, j: Int) -> Bool {
-  0 <= i < list.size
-    and 0 <= j < list.size
-    and not has_product(list, i, j)
-    and (every b in 0..j { has_product(list, i, b) })
-    and every a in 0..i {
-      every b in 0..list.size { has_product(list, a, b) }
-    }
 }

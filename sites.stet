@@ -7,10 +7,10 @@
 part proofs/sites
 
 import ./algebra { gives, is_pure_translation }
-import ./groups { Group, Position, has_all, is_closed, is_subgroup, max_order }
+import ./groups { Group, Position, has_all, is_closed, max_order }
 import ./problem { AtomProblem }
 import ./seitz { Operation, identity }
-import ./subgroups { Subset, has_operations_at, starts_coset, is_first_of_coset }
+import ./subgroups { Subset, has_operations_at, is_first_of_coset, is_subgroup, starts_coset }
 
 pub const min_tolerance = 0.000001
 pub const max_tolerance = 0.1

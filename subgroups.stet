@@ -3,7 +3,7 @@
 part proofs/cosets
 
 import ./algebra
-import ./groups { Group, Position, is_subgroup, max_order }
+import ./groups { Group, Position, max_order }
 import ./seitz
 
 // A set of positions, both as a flag for each and as a list in the order that they were added.
@@ -81,8 +81,20 @@ pub inline fn is_first_of_coset(group: Group, subgroup: Subset, g: Position) -> 
   subgroup.positions().all(h => group.product_at(g, h) >= g)
 }
 
-// The claims above are written in terms of these definitions, which are never compiled.
+// The claims above are written in terms of these definitions, which are never compiled. One that a
+// `proved require` uses can't be in proofs/, for the reason that groups.stet gives.
 
+// Different positions in the group, whose operations are closed under composing.
+pub spec fn is_subgroup(group: Group, positions: [Int]) -> Bool {
+  positions.size > 0
+    and positions.all_distinct(p => p)
+    and (every p in positions { 0 <= p < group.operations().size })
+    and every i in positions {
+      every j in positions { positions.has(group.table_at(i, j)) }
+    }
+}
+
+// What `is_first_of_coset` decides, for a subgroup that's given as a list of positions.
 pub spec fn starts_coset(group: Group, subgroup: [Int], g: Int) -> Bool {
   every h in subgroup { group.table_at(g, h) >= g }
 }
