@@ -1,6 +1,8 @@
-// The 16 cells of a 4 by 4 Seitz matrix, which fill one vector register, and vector arithmetic on
-// them. That's for operations whose entries are small, as those of space groups are in every
-// standard setting. Each loop here is over the lanes of a vector.
+// How an operation is stored: as the 16 cells of a 4 by 4 Seitz matrix, which fill one vector
+// register. No other file knows which cell holds what.
+//
+// The vector arithmetic here is for operations whose entries are small, as those of space groups
+// are in every standard setting. Each of its loops is over the lanes of a vector.
 
 import ./matrix {
   Matrix, Vector, cofactor, exact_determinant, exact_dot, is_product, is_unimodular,
@@ -24,6 +26,51 @@ pub inline fn rotation_in(c: Cells) -> Matrix {
 }
 
 pub inline fn translation_in(c: Cells) -> Vector { [c[3], c[7], c[11]] }
+
+// The three entries of a row, and then its translation.
+pub inline fn row_in(c: Cells, i: Size) -> [Int; 4] {
+  proved require i < 3
+
+  [c[4 * i], c[4 * i + 1], c[4 * i + 2], c[4 * i + 3]]
+}
+
+// Stores a matrix and a translation of any size, which it reduces.
+pub inline fn cells_of(m: Matrix, t: Vector) -> Cells {
+  proved require matrix.entries_fit(m)
+
+  [
+    i16(m[0][0]),
+    i16(m[0][1]),
+    i16(m[0][2]),
+    i16(t[0].floor_mod(24)),
+    i16(m[1][0]),
+    i16(m[1][1]),
+    i16(m[1][2]),
+    i16(t[1].floor_mod(24)),
+    i16(m[2][0]),
+    i16(m[2][1]),
+    i16(m[2][2]),
+    i16(t[2].floor_mod(24)),
+    0,
+    0,
+    0,
+    0,
+  ]
+}
+
+// Adds a shift of any size to the translation, and reduces the sum.
+pub inline fn shifted(c: Cells, shift: Vector) -> Cells {
+  proved require is_reduced(c)
+
+  var moved = c
+  for i in 0..3 {
+    // The shift is reduced first, since adding it as it is could overflow.
+    sum = c[4 * i + 3] + shift[i].floor_mod(24)
+    moved[4 * i + 3] = i16(sum - 24 * Int(sum >= 24))
+  }
+
+  moved
+}
 
 // This stands for rotation_in in a `proved require`. If one of those calls ordinary code, an
 // importer can only assume that the call returns, and then can't prove that `inverse` and `text`

@@ -11,7 +11,8 @@ must terminate
 
 import ./algebra
 import ./cells {
-  Cells, are_small, is_reduced, rotation_in, small_inverse, small_product, translation_in,
+  Cells, are_small, cells_of, is_reduced, rotation_in, row_in, shifted, small_inverse,
+  small_product, translation_in,
 }
 import ./groups
 import ./matrix {
@@ -22,8 +23,6 @@ import ./problem
 import ./reader
 import ./sites
 import ./writer
-
-pub type Sum = notation.Sum
 
 // The number of units of translation in one cell edge.
 pub const denominator = 24
@@ -184,8 +183,8 @@ pub simd fn Operation.inverse(self) -> Operation {
   Operation { cells: inverse }
 }
 
-// Adds any translation in twenty-fourths, such as a centering vector, and reduces the sum. Unlike
-// `reduce`, it has no matrix to check, so it can't fail.
+// Adds any translation in twenty-fourths, and reduces the sum. Unlike `reduce`, it has no matrix to
+// check, so it can't fail. To centre a group, give its lattice letter to `Group.centred` instead.
 pub inline fn Operation.translated(self, shift: Vector) -> Operation {
   claim result.rotation() == @rotation()
   claim every i in 0..3 {
@@ -195,14 +194,7 @@ pub inline fn Operation.translated(self, shift: Vector) -> Operation {
   claim never allocates
   claim never frees
 
-  var moved = @cells
-  for i in 0..3 {
-    // The shift is reduced first, since adding it as it is could overflow.
-    sum = @cells[4 * i + 3] + shift[i].floor_mod(denominator)
-    moved[4 * i + 3] = i16(sum - denominator * Int(sum >= denominator))
-  }
-
-  Operation { cells: moved }
+  Operation { cells: shifted(@cells, shift) }
 }
 
 // Moves a point that's given in fractional coordinates. The result may lie outside the unit cell.
@@ -212,10 +204,9 @@ pub inline fn Operation.apply(self, point: [F64; 3]) -> [F64; 3] {
 
   var moved = [0.0; 3]
   for i in 0..3 {
-    turned = F64(@cells[4 * i]) * point[0]
-      + F64(@cells[4 * i + 1]) * point[1]
-      + F64(@cells[4 * i + 2]) * point[2]
-    moved[i] = turned + F64(@cells[4 * i + 3]) / F64(denominator)
+    [x, y, z, shift] = row_in(@cells, i)
+    turned = F64(x) * point[0] + F64(y) * point[1] + F64(z) * point[2]
+    moved[i] = turned + F64(shift) / F64(denominator)
   }
 
   moved
@@ -254,8 +245,7 @@ internal inline fn Operation.is_pure_translation(self) -> Bool {
 internal fn Operation.rows(self) -> [reader.Row; 3] {
   claim every row in result { writer.is_printable(row) }
 
-  c = @cells
-  [[c[0], c[1], c[2], c[3]], [c[4], c[5], c[6], c[7]], [c[8], c[9], c[10], c[11]]]
+  [row_in(@cells, 0), row_in(@cells, 1), row_in(@cells, 2)]
 }
 
 fn matrix_of(rows: [reader.Row; 3]) -> Matrix {
@@ -269,29 +259,14 @@ inline fn pack(m: Matrix, t: Vector) -> Operation {
   claim result.rotation() == m
   claim every i in 0..3 { result.translation()[i] == t[i].floor_mod(24) }
 
-  Operation {
-    cells: [
-      i16(m[0][0]),
-      i16(m[0][1]),
-      i16(m[0][2]),
-      i16(t[0].floor_mod(denominator)),
-      i16(m[1][0]),
-      i16(m[1][1]),
-      i16(m[1][2]),
-      i16(t[1].floor_mod(denominator)),
-      i16(m[2][0]),
-      i16(m[2][1]),
-      i16(m[2][2]),
-      i16(t[2].floor_mod(denominator)),
-      0,
-      0,
-      0,
-      0,
-    ],
-  }
+  Operation { cells: cells_of(m, t) }
 }
 
 // The claims above are written in terms of these definitions, which are never compiled.
+
+// What one row of text means. It's only for proofs, and has to be public because `coefficients`,
+// which the claims on `parse` use, takes it.
+pub type Sum = notation.Sum
 
 pub spec fn coefficients(rows: [Sum; 3]) -> Matrix {
   [x, y, z] = rows
