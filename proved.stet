@@ -11,6 +11,21 @@ import ./notation { is_bad_translation_at, is_parted_from_letter_at }
 import ./reader
 import ./seitz { Operation, identity, parse }
 
+// These laws are about the arithmetic of operations.
+
+// No hidden state can make a closed set of operations look open.
+pub proof fn equality_is_by_meaning(a: Operation, b: Operation) {
+  claim (a == b) == (a.rotation() == b.rotation() and a.translation() == b.translation())
+}
+
+pub proof fn identity_changes_nothing(operation: Operation) {
+  claim operation.compose(identity()) == operation
+  claim identity().compose(operation) == operation
+
+  is_the_product(operation, identity(), operation)
+  is_the_product(identity(), operation, operation)
+}
+
 // In either order, composing an operation with its inverse succeeds, and gives the identity.
 pub proof fn inverse_undoes(operation: Operation) {
   claim operation.compose(operation.inverse()) == identity()
@@ -24,13 +39,32 @@ pub proof fn inverse_undoes(operation: Operation) {
   is_the_product(inverse, operation, identity())
 }
 
-pub proof fn identity_changes_nothing(operation: Operation) {
-  claim operation.compose(identity()) == operation
-  claim identity().compose(operation) == operation
+// No atom is misplaced: the product puts it where the two operations would, one after the other, up
+// to a whole lattice translation.
+pub proof fn product_moves_points_in_turn(second: Operation, first: Operation, p: Vector, i: Int) {
+  require 0 <= i < 3
 
-  is_the_product(operation, identity(), operation)
-  is_the_product(identity(), operation, operation)
+  spec x = moved(first, 0, p[0], p[1], p[2])
+  spec y = moved(first, 1, p[0], p[1], p[2])
+  spec z = moved(first, 2, p[0], p[1], p[2])
+
+  claim if second.compose(first) returns both {
+    (moved(both, i, p[0], p[1], p[2]) - moved(second, i, x, y, z)).floor_mod(24) == 0
+  }
+
+  a = second.rotation()
+  product_associates(a, first.rotation(), matrix.product(a, first.rotation()), p, i)
 }
+
+// Coordinate i of the image of a point, all in twenty-fourths.
+spec fn moved(operation: Operation, i: Int, x: Int, y: Int, z: Int) -> Int {
+  require 0 <= i < 3
+
+  row = operation.rotation()[i]
+  row[0] * x + row[1] * y + row[2] * z + operation.translation()[i]
+}
+
+// These laws are about text.
 
 // Parsing what was printed succeeds, and gives the same operation.
 pub proof fn parsing_undoes_printing(operation: Operation) {
@@ -58,27 +92,7 @@ pub proof fn number_parted_from_letter_is_refused(text: Str, at: Size) {
   reader.rows_refuse(text, at)
 }
 
-// No hidden state can make a closed set of operations look open.
-pub proof fn equality_is_by_meaning(a: Operation, b: Operation) {
-  claim (a == b) == (a.rotation() == b.rotation() and a.translation() == b.translation())
-}
-
-// No atom is misplaced: the product puts it where the two operations would, one after the other, up
-// to a whole lattice translation.
-pub proof fn product_moves_points_in_turn(second: Operation, first: Operation, p: Vector, i: Int) {
-  require 0 <= i < 3
-
-  spec x = moved(first, 0, p[0], p[1], p[2])
-  spec y = moved(first, 1, p[0], p[1], p[2])
-  spec z = moved(first, 2, p[0], p[1], p[2])
-
-  claim if second.compose(first) returns both {
-    (moved(both, i, p[0], p[1], p[2]) - moved(second, i, x, y, z)).floor_mod(24) == 0
-  }
-
-  a = second.rotation()
-  product_associates(a, first.rotation(), matrix.product(a, first.rotation()), p, i)
-}
+// These laws are about groups and their centring.
 
 // Every group has the identity, and each product and inverse of its operations.
 pub proof fn every_group_is_complete(group: Group, a: Operation, b: Operation) {
@@ -121,6 +135,18 @@ pub proof fn centring_adds_just_the_vectors(group: Group, letter: Str, operation
   if centring_vectors(letter) is some(vectors) { groups.centring_has(before, vectors, operation) }
 }
 
+// A list that's a group gets the same answer, whether the letter comes with it or afterwards.
+pub proof fn letter_may_come_afterwards(list: [Operation], letter: Str) {
+  require fits_in_memory(list), fits_in_memory(letter)
+  claim if Group.from_list(list) returns group {
+    if Group.from_short_list(list, letter) returns together {
+      group.centred(letter) returns afterwards and afterwards.operations() == together.operations()
+    } else {
+      group.centred(letter) fails
+    }
+  }
+}
+
 // No group gets a second centring: if a letter adds operations, the result's pure translations are
 // just that letter's vectors.
 pub proof fn centring_gives_the_letters_lattice(group: Group, letter: Str, shift: Vector) {
@@ -157,24 +183,4 @@ pub proof fn short_list_gives_the_letters_lattice(list: [Operation], letter: Str
     groups.has_identity(group)
     groups.centring_translations(list, vectors, shift)
   }
-}
-
-// A list that's a group gets the same answer, whether the letter comes with it or afterwards.
-pub proof fn letter_may_come_afterwards(list: [Operation], letter: Str) {
-  require fits_in_memory(list), fits_in_memory(letter)
-  claim if Group.from_list(list) returns group {
-    if Group.from_short_list(list, letter) returns together {
-      group.centred(letter) returns afterwards and afterwards.operations() == together.operations()
-    } else {
-      group.centred(letter) fails
-    }
-  }
-}
-
-// Coordinate i of the image of a point, all in twenty-fourths.
-spec fn moved(operation: Operation, i: Int, x: Int, y: Int, z: Int) -> Int {
-  require 0 <= i < 3
-
-  row = operation.rotation()[i]
-  row[0] * x + row[1] * y + row[2] * z + operation.translation()[i]
 }
