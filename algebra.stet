@@ -1,6 +1,6 @@
 // The algebra of composing, which the laws in proved.stet and the proofs about groups both use.
 
-import ./matrix { Matrix, Vector, exact_dot, is_product, product_entry }
+import ./matrix { Matrix, Vector, exact_dot, is_product }
 import ./seitz { Operation, identity, is_composition }
 
 // Doing b and then a gives the product. Proofs about groups use the lemmas below, and needn't look
@@ -13,6 +13,11 @@ pub spec fn gives(a: Operation, b: Operation, product: Operation) -> Bool {
 
 pub spec fn is_pure_translation(operation: Operation) -> Bool {
   operation != identity() and operation.rotation() == identity().rotation()
+}
+
+// No hidden state can make a closed set of operations look open.
+pub proof fn equality_is_by_meaning(a: Operation, b: Operation) {
+  claim (a == b) == (a.rotation() == b.rotation() and a.translation() == b.translation())
 }
 
 pub proof fn compose_gives(a: Operation, b: Operation) {
@@ -31,8 +36,6 @@ pub proof fn only_one_product(a: Operation, b: Operation, p: Operation, q: Opera
   prove p.rotation() == q.rotation()
   prove p.translation() == q.translation()
 }
-
-pub proof fn identity_gives(a: Operation) { claim gives(identity(), a, a), gives(a, identity(), a) }
 
 pub proof fn inverse_gives(a: Operation) {
   claim gives(a, a.inverse(), identity()), gives(a.inverse(), a, identity())

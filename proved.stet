@@ -11,12 +11,8 @@ import ./notation { is_bad_translation_at, is_parted_from_letter_at }
 import ./reader
 import ./seitz { Operation, identity, parse }
 
-// These laws are about the arithmetic of operations.
-
-// No hidden state can make a closed set of operations look open.
-pub proof fn equality_is_by_meaning(a: Operation, b: Operation) {
-  claim (a == b) == (a.rotation() == b.rotation() and a.translation() == b.translation())
-}
+// These laws are about the arithmetic of operations. The one on `==` is `equality_is_by_meaning`,
+// which is in algebra.stet because the proofs about centring use it.
 
 pub proof fn identity_changes_nothing(operation: Operation) {
   claim operation.compose(identity()) == operation
@@ -147,34 +143,13 @@ pub proof fn letter_may_come_afterwards(list: [Operation], letter: Str) {
   }
 }
 
-// No group gets a second centring: if a letter adds operations, the result's pure translations are
+// No list gets a second centring: if its letter adds operations, the result's pure translations are
 // just that letter's vectors.
-pub proof fn centring_gives_the_letters_lattice(group: Group, letter: Str, shift: Vector) {
-  require fits_in_memory(letter)
-  claim if group.centred(letter) returns after and centring_vectors(letter) is some(vectors) {
-    after.operations() == group.operations()
-      or vectors.has(shift) == any operation in after.operations() {
-        is_pure_translation(operation) and operation.translation() == shift
-      }
-  }
-
-  if group.centred(letter) returns after
-      and centring_vectors(letter) is some(vectors)
-      and after.operations() != group.operations() {
-    groups.has_identity(after)
-    groups.centring_translations(group.operations(), vectors, shift)
-  }
-}
-
-// Nor does a list that's given with its letter.
 pub proof fn short_list_gives_the_letters_lattice(list: [Operation], letter: Str, shift: Vector) {
   require fits_in_memory(list), fits_in_memory(letter)
   claim if Group.from_short_list(list, letter) returns group
       and centring_vectors(letter) is some(vectors) {
-    group.operations() == list
-      or vectors.has(shift) == any operation in group.operations() {
-        is_pure_translation(operation) and operation.translation() == shift
-      }
+    group.operations() == list or vectors.has(shift) == has_pure_translation_by(group, shift)
   }
 
   if Group.from_short_list(list, letter) returns group
@@ -182,5 +157,22 @@ pub proof fn short_list_gives_the_letters_lattice(list: [Operation], letter: Str
       and group.operations() != list {
     groups.has_identity(group)
     groups.centring_translations(list, vectors, shift)
+  }
+}
+
+// Nor does a group, which is centred just as the list of its operations is.
+pub proof fn centring_gives_the_letters_lattice(group: Group, letter: Str, shift: Vector) {
+  require fits_in_memory(letter)
+  claim if group.centred(letter) returns after and centring_vectors(letter) is some(vectors) {
+    after.operations() == group.operations()
+      or vectors.has(shift) == has_pure_translation_by(after, shift)
+  }
+
+  short_list_gives_the_letters_lattice(group.operations(), letter, shift)
+}
+
+spec fn has_pure_translation_by(group: Group, shift: Vector) -> Bool {
+  any operation in group.operations() {
+    is_pure_translation(operation) and operation.translation() == shift
   }
 }

@@ -78,7 +78,7 @@ proof fn shift_stays_inside(
       shifts_add(origin, u, v, w)
     } else {
       shifts_add(origin, u, v, [0, 0, 0])
-      same_by_meaning(origin.translated([0, 0, 0]), origin)
+      algebra.equality_is_by_meaning(origin.translated([0, 0, 0]), origin)
     }
   }
 }
@@ -122,7 +122,7 @@ proof fn translation_is_a_vector(operations: [Operation], vectors: [Vector], mem
       prove is_pure_translation(origin)
       prove vectors.has(origin.translation())
       prove is_vector_sum(origin.translation(), v, [0, 0, 0])
-      same_by_meaning(member, identity())
+      algebra.equality_is_by_meaning(member, identity())
     }
   }
 }
@@ -131,12 +131,7 @@ proof fn shifts_add(operation: Operation, u: Vector, v: Vector, sum: Vector) {
   require is_vector_sum(u, v, sum)
   claim operation.translated(u).translated(v) == operation.translated(sum)
 
-  same_by_meaning(operation.translated(u).translated(v), operation.translated(sum))
-}
-
-proof fn same_by_meaning(a: Operation, b: Operation) {
-  require a.rotation() == b.rotation(), every i in 0..3 { a.translation()[i] == b.translation()[i] }
-  claim a == b
+  algebra.equality_is_by_meaning(operation.translated(u).translated(v), operation.translated(sum))
 }
 
 proof fn centring_adds_nothing(list: [Operation], vectors: [Vector]) {
