@@ -6,7 +6,12 @@
 //
 // White space may stand between any two of those pieces, except inside a decimal, or between digits
 // and an axis that have no "*" between them.
-// notation.stet says what such text means, and the parts in proofs/ show that this agrees.
+//
+// notation.stet says what such text means. To see that this agrees, begin with proofs/numbers.stet,
+// and go on to terms.stet and rows.stet. Each builds on the one before, and the claims on `parse`
+// rest on the last lemma, `rows_agree`. The other two parts each prove laws of proved.stet, and can
+// be read afterwards in either order: bad_numbers.stet that a bad number is always refused, and
+// reading_back.stet that the reader undoes the writer.
 
 part proofs/numbers, proofs/terms, proofs/rows, proofs/bad_numbers, proofs/reading_back
 
@@ -33,14 +38,6 @@ const white_space = ascii_set(" \t\r\n")
 
 // A term adds its value to one column of a row. It ends after any white space that follows it.
 data Term { column: Column, value: Int, end: Size }
-
-// Whether a row that was read is this sum, apart from whole lattice translations.
-pub spec fn row_matches(row: Row, sum: Sum) -> Bool {
-  row[0] == sum.x
-    and row[1] == sum.y
-    and row[2] == sum.z
-    and row[3].floor_mod(24) == sum.translation.floor_mod(24)
-}
 
 pub fn read_rows(text: [u8]) -> [Row; 3] fails Problem {
   (x, x_end) = read_row(text, 0)
@@ -192,4 +189,35 @@ fn skip_space(text: [u8], start: Size) -> Size {
   proved require start <= text.size
 
   text.skip(start, white_space)
+}
+
+// These definitions are for the claim on `read_row` and the parts in proofs/. They're never
+// compiled.
+
+// What read_row's loop returns if it's at this position with this row.
+spec fn rest_of_row(text: [u8], at: Size, row: Row) -> (Row, Size) fails Problem {
+  require fits_in_memory(text)
+  require at <= text.size
+  decreases text.size - at
+
+  (sum, end) = add_term(text, at, row)
+  if has_sign_at(text, end) { rest_of_row(text, end, sum) } else { (sum, end) }
+}
+
+// Whether a comma or the end of the text is at this position.
+spec fn ends_row(text: [u8], at: Int) -> Bool {
+  at == text.size or (0 <= at < text.size and text[at] == ',')
+}
+
+// Whether the row ends here, or the next term begins with its sign.
+spec fn ends_term(text: [u8], at: Int) -> Bool {
+  ends_row(text, at) or (0 <= at < text.size and text[at] is '+' | '-')
+}
+
+// Whether a row that was read is this sum, apart from whole lattice translations.
+pub spec fn row_matches(row: Row, sum: Sum) -> Bool {
+  row[0] == sum.x
+    and row[1] == sum.y
+    and row[2] == sum.z
+    and row[3].floor_mod(24) == sum.translation.floor_mod(24)
 }

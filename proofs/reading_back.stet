@@ -2,24 +2,6 @@
 // rows.
 part of reader
 
-// What read_row's loop returns if it's at this position with this row.
-spec fn rest_of_row(text: [u8], at: Size, row: Row) -> (Row, Size) fails Problem {
-  require fits_in_memory(text)
-  require at <= text.size
-  decreases text.size - at
-
-  (sum, end) = add_term(text, at, row)
-  if has_sign_at(text, end) { rest_of_row(text, end, sum) } else { (sum, end) }
-}
-
-spec fn ends_row(text: [u8], at: Int) -> Bool {
-  at == text.size or (0 <= at < text.size and text[at] == ',')
-}
-
-spec fn ends_term(text: [u8], at: Int) -> Bool {
-  ends_row(text, at) or (0 <= at < text.size and text[at] is '+' | '-')
-}
-
 proof fn digits_read_back(text: [u8], at: Size, n: Size, end: Size) {
   require fits_in_memory(text)
   require appears_at(text, decimal(n), at), end == at + decimal(n).size
