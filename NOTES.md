@@ -27,5 +27,3 @@
 - `apply` doesn't check its point. One coordinate that's NaN or infinite spoils all three of the result's.
 - In a group from a list, the identity may be anywhere. The first site is always the image under position 0, so it needn't be the point itself.
 - A coordinate of the point that's within a billionth of 1 is only given as 0 in the answer. Operations are applied to its true value.
-- A short list's repeats count towards its whole list's 192 entries, so it may be refused as too many before it's refused for a repeat.
-- A short list needn't have the identity, if centring adds it.

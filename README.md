@@ -1,9 +1,58 @@
 # seitz
 
-Parses, composes, inverts, reduces and prints crystallographic symmetry operations, such as `x-y,-y,z+1/2`. It also makes space groups of them, centres those by a lattice letter, and expands atoms to their sites in the cell. The arithmetic is exact: an operation is an integer matrix and a translation in twenty-fourths of a cell edge, each component of which is in [0, 24).
+This is a Stet package for programs that work with crystal structures. Its main job is to take a space group's symmetry operations, written like `x-y,-y,z+1/2`, and find all the sites that an atom has in the unit cell. You can also use it to parse, compose, invert, reduce and print single operations, to check that a list of them is a group, and to centre a group by its lattice letter.
 
-Add the package to your program with `stet add PATH_TO_THIS_FOLDER crystal/seitz`.
+The arithmetic on operations is exact, and only atoms' coordinates are floats. Most of the package's rules are proved for every input, and [a later section](#whats-proved-and-whats-only-tested) says which are only tested.
 
+## Getting started
+In an empty folder, make a program and add the package to it. Put the path of the folder that has this README in place of `PATH_TO_SEITZ`.
+```sh
+stet new . tool empty
+stet add PATH_TO_SEITZ crystal/seitz
+```
+
+Replace src/main.stet with this program. It makes magnesium's space group from three operations, and lists the sites of two atoms.
+```stet
+import crystal/seitz { Expansion, Group }
+
+fn main() {
+  // Magnesium's group. If a file lists all the operations, use Group.from_list.
+  generators = ["-x,-y,-z", "x-y,x,z+1/2", "y,x,-z"].map(text => seitz.parse(text))
+  group = Group.from_generators(generators)
+  Console.print("{group.operations().size} operations")  // 24 operations
+
+  // One record is reused for every atom, so expanding doesn't touch the heap.
+  var atom = Expansion.new()
+  for (name, point) in [("Mg", [0.3333, 0.6667, 0.25]), ("H", [0.0, 0.0, 0.0])] {
+    atom.expand(group, point, 0.0002)  // The tolerance is twice the last decimal place.
+    Console.print("{name}: {atom.sites().size} sites, symmetry of {atom.site_symmetry().size}")
+    for site in atom.sites() {
+      coordinates = site.point.map(n => n.to_fixed(4)).join(" ")
+      Console.print("  {coordinates} from {group.operations()[site.position]}")
+    }
+  }
+}
+```
+
+Run it with `stet run`, and it prints this:
+```text
+24 operations
+Mg: 2 sites, symmetry of 12
+  0.3333 0.6667 0.2500 from x,y,z
+  0.6667 0.3333 0.7500 from -x,-y,-z
+H: 2 sites, symmetry of 12
+  0.0000 0.0000 0.0000 from x,y,z
+  0.0000 0.0000 0.5000 from x-y,x,z+1/2
+```
+
+So each atom has two sites in the cell, and 12 of the group's 24 operations leave it where it is.
+
+A program that says `must not panic` has to look up a site's operation by `group.operations().get(site.position)`, since the index isn't proved to be in range. Rounding a site's coordinate for printing can give 1.0000, although the coordinate itself is below 1.
+
+The next sections describe [operations](#operations), [groups](#groups) and [atoms](#atoms) in turn. Their times are the best that bench/main.stet measured on a Xeon with AVX2. A call that's refused leaves your records as they were. [NOTES.md](NOTES.md) has the finer points that aren't here.
+
+## Operations
+An `Operation` is an integer matrix and a translation in twenty-fourths of a cell edge. Whole lattice translations are dropped, so each component is in [0, 24), and two operations are `==` when they differ only by those. It's a plain value of 32 bytes, and can be the key of a Set or a Map.
 ```stet
 import crystal/seitz
 
@@ -27,8 +76,6 @@ fn main() {
 }
 ```
 
-An `Operation` is a plain value of 32 bytes. Two are `==` when they differ only by whole lattice translations, and one can be the key of a Set or a Map.
-
 | Call | What it gives | Time |
 |-|-|-:|
 | `parse(text)` | The operation that the text describes | 115 ns |
@@ -41,41 +88,28 @@ An `Operation` is a plain value of 32 bytes. Two are `==` when they differ only 
 | `a.rotation()`, `a.translation()` | The matrix's rows, and the translation in twenty-fourths | |
 | `a.text()`, `"{a}"` | The conventional form, with fractions in lowest terms | 70 ns |
 
-The times are the best that bench/main.stet measured on a Xeon with AVX2. If a matrix has an entry beyond ±6, composing takes about 35 ns, and inverting is slower too.
+If a matrix has an entry beyond ±6, composing takes about 35 ns, and inverting is slower too.
 
-## From a space group to the contents of the cell
-```stet
-import crystal/seitz { Expansion, Group }
+### The text that `parse` accepts
+Text has three rows with commas between them. A row is a sum of terms in any order, such as `x`, `-Y`, `2z`, `2*z`, `1/2`, `0.25` and `3`. White space may stand around a term, a sign, a `*` or a `/`.
 
-fn main() {
-  // Magnesium's group. If a file lists all the operations, use Group.from_list.
-  generators = ["-x,-y,-z", "x-y,x,z+1/2", "y,x,-z"].map(text => seitz.parse(text))
-  group = Group.from_generators(generators)
-  Console.print("{group.operations().size} operations")  // 24 operations
+A coefficient either touches its letter, as in `3x`, or has a `*` between them, as in `3*x` or `3 * x`. A whole number followed by white space and then a letter is bad syntax, at the byte of that letter. So the numbered CIF line `3 x-y,x,z+1/6` is refused at byte 2.
 
-  // One record is reused for every atom, so expanding doesn't touch the heap.
-  var atom = Expansion.new()
-  for (name, point) in [("Mg", [0.3333, 0.6667, 0.25]), ("H", [0.0, 0.0, 0.0])] {
-    atom.expand(group, point, 0.0002)  // The tolerance is twice the last decimal place.
-    Console.print("{name}: {atom.sites().size} sites, symmetry of {atom.site_symmetry().size}")
-    for site in atom.sites() {
-      coordinates = site.point.map(n => n.to_fixed(4)).join(" ")
-      Console.print("  {coordinates} from {group.operations()[site.position]}")
-    }
-  }
-}
-```
-```text
-24 operations
-Mg: 2 sites, symmetry of 12
-  0.3333 0.6667 0.2500 from x,y,z
-  0.6667 0.3333 0.7500 from -x,-y,-z
-H: 2 sites, symmetry of 12
-  0.0000 0.0000 0.0000 from x,y,z
-  0.0000 0.0000 0.5000 from x-y,x,z+1/2
-```
+That rule doesn't catch every serial number. A number before a sign is still a translation, so `2 -x,-y,z` is read as `-x,-y,z`. Take serial numbers and quotes off a line before you parse it.
 
-A `Group` has 1 to 192 different operations, closed under composing, whose positions count from 0. It's a plain value of 43 KB, since it keeps its table of products, so make it once and use it for every atom. An `Expansion` is a plain value of 12 KB.
+### When an operation is refused
+Of the calls on operations, only `parse`, `reduce` and `compose` can fail. Each fails with a `Problem`.
+
+| Problem | Why |
+|-|-|
+| `:bad_syntax(at)` | The text goes wrong at that byte, counting from 0. |
+| `:bad_translation(at)` | That number isn't exactly a multiple of 1/24. Write `1/3`, since `0.3333` isn't one. |
+| `:number_too_large(at)` | A coefficient, a sum of coefficients, a numerator or a denominator doesn't fit in an Int. |
+| `:bad_determinant(n)` | The matrix's determinant isn't 1 or -1. |
+| `:too_large` | The matrix or its inverse has an entry beyond ±32,767. This is the only way that `compose` fails. |
+
+## Groups
+A `Group` has 1 to 192 different operations, which are closed under composing, and whose positions count from 0. It's a plain value of 43 KB, since it keeps its table of products, so make it once and use it for every atom.
 
 | Call | What it gives | Time, with 192 operations |
 |-|-|-:|
@@ -86,37 +120,26 @@ A `Group` has 1 to 192 different operations, closed under composing, whose posit
 | `group.operations()` | The operations in order | |
 | `group.position_of(operation)` | Its position, or none if it's absent | 110 ns |
 | `group.has_same_operations(other)` | Whether they have the same operations, in whatever order | |
-| `Expansion.new()` | An empty record | |
-| `atom.expand(group, point, tolerance)` | Overwrites the record with that atom | 3 µs |
-| `atom.sites()` | Each site's `point`, and the `position` of the first operation that gives it. Their number is the multiplicity | |
-| `atom.site_symmetry()` | The site symmetry's operations, in the whole group's order | |
 
-The point is in fractional coordinates, and may be any distance outside the cell.
-- An operation *holds* the atom if it moves it by no more than the tolerance along each axis, ignoring whole cells. Rounding never decides a tie: an operation always holds the atom up to half a billionth over the tolerance, and never does beyond a billionth over.
-- The *site symmetry* is the smallest group with all the operations that hold the atom, so it may have some that move it further. It never has a *pure translation*, which is an operation, other than the identity, whose matrix is the identity's.
-- Doing an operation of the site symmetry and then g gives the same site as g. Each site is the point's image under the first operation that gives it, and sites come in that order. The atom isn't shifted onto the exact special position.
-- Each coordinate of a site is in [0, 1), and is right to two billionths, ignoring whole cells. One within a billionth of 1 is given as 0, and none is negative zero.
+### From generators
+`from_generators` fails with a `GroupProblem`. If both of these apply, it may give either.
 
-**Choosing a tolerance.** It's a fraction of a cell edge, not ångströms. Twice the file's last decimal place is a good choice, such as 0.002 for coordinates like 0.333. The input can't show which tolerance is right, so a wrong one isn't always refused.
-- A large one can still merge different sites. Faujasite's silicon has 192 sites with 0.07, but gets 96 with 0.08, and is only refused as too coarse with 0.09.
-- An atom that's about the tolerance from a special position may get either multiplicity. On hexagonal axes, that can depend on which of its sites is given.
+| Problem | Why |
+|-|-|
+| `:too_many` | The generators make more than 192 operations. |
+| `:product_too_large` | A product's matrix or its inverse has an entry beyond ±32,767. |
 
-Making a group fails with a `GroupProblem`, and `expand` with an `AtomProblem`. A refusal leaves your records as they were. `from_list` and `expand` give the first of their problems here that applies, and `from_generators` may give either of its two if both do.
+### From a complete list
+`from_list` fails with a `GroupProblem`, the first here that applies.
 
-| Problem | From | Why |
-|-|-|-|
-| `:empty` | `from_list` | The list is empty. |
-| `:too_many` | `from_list`, `from_generators` | The list has more than 192 entries, or the generators make more than 192 operations. |
-| `:repeated(at)` | `from_list` | That's the lowest position whose operation repeats an earlier one. |
-| `:not_closed(i, j)` | `from_list` | Doing j and then i isn't in the list, for the lowest i and then the lowest j. A product that's too large isn't in it. |
-| `:product_too_large` | `from_generators` | A product's matrix or its inverse has an entry beyond ±32,767. |
-| `:bad_point` | `expand` | A coordinate is NaN or infinite. |
-| `:bad_tolerance` | `expand` | It isn't from 0.000001 to 0.1 inclusive. |
-| `:too_coarse` | `expand` | The site symmetry would have a pure translation, so the tolerance is too coarse for this atom. |
+| Problem | Why |
+|-|-|
+| `:empty` | The list is empty. |
+| `:too_many` | The list has more than 192 entries. |
+| `:repeated(at)` | That's the lowest position whose operation repeats an earlier one. |
+| `:not_closed(i, j)` | Doing j and then i isn't in the list, for the lowest i and then the lowest j. A product that's too large isn't in it. |
 
-demo/main.stet lists a group's operations and the sites of quartz's atoms. Build it with `stet build demo/main.stet -o tmp/demo`, and run `tmp/demo` for quartz's own group, or give it generators, as in `tmp/demo -x,y+1/2,-z+1/2 -x,-y,-z`.
-
-## Centring a group
+### Centring a group
 Tables often list a few operations, and leave the rest to a lattice letter, such as the C of C2/c.
 ```stet
 import crystal/seitz { Group }
@@ -150,7 +173,7 @@ The old operations keep their positions. Then, for each of the letter's vectors 
 | R | (2/3, 1/3, 1/3), (1/3, 2/3, 2/3) |
 | F | (0, 1/2, 1/2), (1/2, 0, 1/2), (1/2, 1/2, 0) |
 
-`centred` fails with a `CentringProblem`, the first here that applies.
+`centred` fails with a `CentringProblem`, the first here that applies. A *pure translation* is an operation, other than the identity, whose matrix is the identity's.
 
 | Problem | Why |
 |-|-|
@@ -172,70 +195,119 @@ fn main() {
 }
 ```
 
-The *whole list* is the one given, followed by what centring adds, in the order above. Only the whole list has to be closed. A list that's already a group gets the same operations, in the same order, as from `from_list` and then `centred`.
+The *whole list* is the one given, followed by what centring adds, in the order above. Only the whole list has to be closed. A list that's already a group gets the same operations, in the same order, as from `from_list` and then `centred`. The short list needn't have the identity, if centring adds it.
 
-`from_short_list` fails with a `GroupProblem`, the first here that applies.
+`from_short_list` fails with a `GroupProblem`, the first here that applies. Positions are counted in the whole list.
 
 | Problem | Why |
 |-|-|
-| `:unknown_letter` | The text isn't one of the letters. |
-| `:empty`, `:too_many`, `:repeated(at)`, `:not_closed(i, j)` | `from_list` refuses the whole list, and positions are counted in that. |
+| `:unknown_letter` | The text is anything but one of P, A, B, C, I, R and F, in upper or lower case. |
+| `:empty` | The list is empty. |
+| `:too_many` | The whole list has more than 192 entries, counting any repeats in the short one. |
+| `:repeated(at)` | That's the lowest position whose operation repeats an earlier one. |
+| `:not_closed(i, j)` | Doing j and then i isn't in the whole list, for the lowest i and then the lowest j. A product that's too large isn't in it. |
 | `:centred_otherwise` | The letter would add operations, but the list as given has a pure translation that isn't one of the letter's vectors. |
 
-## What's accepted
-Text has three rows with commas between them. A row is a sum of terms in any order, such as `x`, `-Y`, `2z`, `2*z`, `1/2`, `0.25` and `3`. White space may stand around a term, a sign, a `*` or a `/`.
+## Atoms
+An `Expansion` has one atom's sites and site symmetry. It's a plain value of 12 KB, which you can reuse for the next atom, as [the first program](#getting-started) does.
 
-A coefficient either touches its letter, as in `3x`, or has a `*` between them, as in `3*x` or `3 * x`. A whole number followed by white space and then a letter is bad syntax, at the byte of that letter. So the numbered CIF line `3 x-y,x,z+1/6` is refused at byte 2.
+| Call | What it gives | Time, with 192 operations |
+|-|-|-:|
+| `Expansion.new()` | An empty record | |
+| `atom.expand(group, point, tolerance)` | Overwrites the record with that atom | 3 µs |
+| `atom.sites()` | Each site's `point`, and the `position` of the first operation that gives it. Their number is the multiplicity | |
+| `atom.site_symmetry()` | The site symmetry's operations, in the whole group's order | |
 
-That rule doesn't catch every serial number. A number before a sign is still a translation, so `2 -x,-y,z` is read as `-x,-y,z`. Take serial numbers and quotes off a line before you parse it.
+The point is in fractional coordinates, and may be any distance outside the cell.
+- An operation *holds* the atom if it moves it by no more than the tolerance along each axis, ignoring whole cells. Rounding never decides a tie: an operation always holds the atom up to half a billionth over the tolerance, and never does beyond a billionth over.
+- The *site symmetry* is the smallest group with all the operations that hold the atom, so it may have some that move it further. It never has a pure translation, since that would move every point.
+- Doing an operation of the site symmetry and then g gives the same site as g. Each site is the point's image under the first operation that gives it, and sites come in that order. The atom isn't shifted onto the exact special position.
+- Each coordinate of a site is in [0, 1), and is right to two billionths, ignoring whole cells. One within a billionth of 1 is given as 0, and none is negative zero.
 
-Of the calls on operations, only `parse`, `reduce` and `compose` can fail, each with a `Problem`:
+### Choosing a tolerance
+The tolerance is a fraction of a cell edge, not ångströms. Twice the file's last decimal place is a good choice, such as 0.002 for coordinates like 0.333. The input can't show which tolerance is right, so a wrong one isn't always refused.
+- A large one can still merge different sites. Faujasite's silicon has 192 sites with 0.07, but gets 96 with 0.08, and is only refused as too coarse with 0.09.
+- An atom that's about the tolerance from a special position may get either multiplicity. On hexagonal axes, that can depend on which of its sites is given.
+
+### When an atom is refused
+`expand` fails with an `AtomProblem`, the first here that applies.
 
 | Problem | Why |
 |-|-|
-| `:bad_syntax(at)` | The text goes wrong at that byte, counting from 0. |
-| `:bad_translation(at)` | That number isn't exactly a multiple of 1/24. Write `1/3`, since `0.3333` isn't one. |
-| `:number_too_large(at)` | A coefficient, a sum of coefficients, a numerator or a denominator doesn't fit in an Int. |
-| `:bad_determinant(n)` | The matrix's determinant isn't 1 or -1. |
-| `:too_large` | The matrix or its inverse has an entry beyond ±32,767. This is the only way that `compose` fails. |
+| `:bad_point` | A coordinate is NaN or infinite. |
+| `:bad_tolerance` | The tolerance isn't from 0.000001 to 0.1 inclusive. |
+| `:too_coarse` | The site symmetry would have a pure translation, so the tolerance is too coarse for this atom. |
 
-## What's proved
-These rules are proved for the code's own limits on a matrix's entries and a group's size. It's only tested that those limits are as high as 32,767 and 192.
+## What's proved and what's only tested
+Under each subject, the list is of what's proved, and the paragraph after it says what's only tested. The proofs assume the claims of Stet's standard library, and are for the code's own limits on a matrix's entries and a group's size. It's only tested that those limits are as high as 32,767 and 192. The wording of each problem is only tested too.
 
+### Arithmetic
 - Every operation has a determinant of 1 or -1, and each component of its translation is in [0, 24).
-- `reduce` accepts exactly the matrices that have such a determinant and are within the limit on entries. It keeps the matrix, and drops only whole lattice translations, as does `translated`. If it refuses a determinant, it reports the true one.
+- Two operations are `==` exactly when their matrices and translations are.
+- `reduce` accepts exactly the matrices that have a determinant of 1 or -1 and are within the limit on entries. It keeps the matrix, and drops only whole lattice translations, as does `translated`. If it refuses a determinant, it reports the true one.
+- `compose` gives the exact Seitz product whenever that's within the limit, and otherwise fails. The product moves a point whose coordinates are in twenty-fourths as the two operations do in turn, up to a lattice translation.
+- Composing any operation with its inverse, in either order, succeeds and gives the identity with zero translation.
+
+**Only tested:** The results of `apply`, which are floats, are only off by rounding.
+
+### Reading and printing text
 - `parse` accepts text exactly when it's written as above, its numbers fit, its translations are multiples of 1/24, and `reduce` would accept its matrix. It gives the operation that the text means, as notation.stet defines that.
 - Text is refused if any fraction or decimal in it isn't a multiple of 1/24, or if any number in it is followed by white space and then a letter.
 - `parse` blames the matrix only if nothing else is wrong with the text, and then gives the same problem as `reduce`.
-- `compose` gives the exact Seitz product whenever that's within the limit, and otherwise fails. The product moves a point whose coordinates are in twenty-fourths as the two operations do in turn, up to a lattice translation.
-- Composing any operation with its inverse, in either order, succeeds and gives the identity with zero translation.
 - Parsing any operation's printed text succeeds, and gives the same operation.
-- Two operations are `==` exactly when their matrices and translations are.
+
+**Only tested:** Bad text gets the right one of `:bad_syntax`, `:bad_translation` and `:number_too_large`, at the right byte. The printed form is the conventional one.
+
+### Making and searching groups
 - Every group has 1 to 192 different operations, among them the identity, and each product and inverse of its operations.
 - `from_list` accepts exactly the lists that are such a group, and keeps their order. Otherwise it gives the first problem that applies, at the lowest positions.
 - `from_generators` gives the smallest group with all the generators, beginning with the identity and then each generator once, in order. It refuses them only if no group within the limits has them all.
-- `centred` keeps every old operation at its position, and then gives just those that the letter's vectors make of them, in the order above. It refuses a known letter exactly when the result would have too many operations or wouldn't be closed, or the group is centred otherwise, and says which. Which letters it knows, and their vectors, are only tested.
+- `position_of` finds an operation exactly when the group has it, and `has_same_operations` is true exactly when each group has all of the other's.
+
+**Only tested:** Refused generators get the right one of `:too_many` and `:product_too_large`. The products that follow the generators are always in the same order. A refused list or set of generators leaves a group's record as it was.
+
+### Centring and short lists
+- `centred` keeps every old operation at its position, and then gives just those that the letter's vectors make of them, in the order above. It refuses a known letter exactly when the result would have too many operations or wouldn't be closed, or the group is centred otherwise, and says which.
 - `from_short_list` gives the whole list, in the order above, or else the first problem that applies, at the lowest positions. If the list is a group, it's accepted just when `centred` would accept that group, and gets the same operations in the same order.
 - Whenever a letter adds operations, to a group or to a short list, the result's pure translations are just that letter's vectors.
 - Centring a centred group again with the same letter succeeds, and changes nothing.
-- `position_of` finds an operation exactly when the group has it, and `has_same_operations` is true exactly when each group has all of the other's.
-- `expand` refuses exactly the points and tolerances above, for the reason given there, and then leaves its record as it was. Whether a tolerance is too coarse is judged from the operations that were found to hold the atom, and finding them is only tested.
+
+**Only tested:** The lattice letters are just those in the table above, and each stands for the vectors that it gives, in that order. A refused letter or short list leaves a group's record as it was.
+
+### Expanding atoms
+- `expand` refuses exactly the points and tolerances above, for the reason given there, and then leaves its record as it was. Whether a tolerance is too coarse is judged from the operations that were found to hold the atom.
 - No site symmetry has a pure translation.
 - An atom's multiplicity times the number of operations in its site symmetry is the number in the group, whatever rounding does.
-- The site symmetry is the smallest group with all the operations that were found to hold the atom, in the whole group's order. Finding them is only tested, and the multiplicity depends on that too.
-- Given that site symmetry, each site is listed once, in order, with the position of the first operation that gives it. That its coordinates are the right ones is only tested.
+- The site symmetry is the smallest group with all the operations that were found to hold the atom, in the whole group's order.
+- Given that site symmetry, each site is listed once, in order, with the position of the first operation that gives it.
 - A site's coordinates are in [0, 1). That's checked on every call: one that's still outside after whole cells are dropped is given as 0.
+
+**Only tested:** The operations that are found to hold an atom are the right ones. The site symmetry, the multiplicity and `:too_coarse` all depend on that. A site's coordinates are right to two billionths, one near 1 is given as 0, and none is negative zero.
+
+### Memory and crashes
 - `compose`, `inverse`, `reduce`, `translated` and `apply` never allocate or free memory, and nor does making, centring, searching or comparing groups, or expanding an atom. The compiler checks that in this package's own native build. To have it checked in your program, put `claim never allocates` and `claim never frees` on the function that calls them. It isn't checked for JavaScript builds.
 - No call panics or runs forever, unless printing runs out of memory. So a program that says `must not panic` and `must terminate` can make any of them.
 
-The laws that involve several calls are in proved.stet, which your own proofs can't import. Both it and seitz.stet say `must be proved`, so no claim of the package can be left to tests. The proofs assume the claims of Stet's standard library.
+**Only tested:** A program that imports the package has to prove those things again, and two that between them make every call can do so.
 
-## What's only tested
-- Which of `:bad_syntax`, `:bad_translation` and `:number_too_large` is reported, at which byte, and the wording of each problem.
-- That the printed form is the conventional one.
-- That the results of `apply`, which are floats, are only off by rounding.
-- Which operations hold an atom, that a site's coordinates are right to two billionths, that one near 1 is given as 0, and that none is negative zero.
-- Which texts are lattice letters, and which vectors each stands for, in what order.
-- Which of `:too_many` and `:product_too_large` is given for generators, and the order of the products that follow them.
+## Working on the package
+Run `stet prove` to check the proofs, and `stet test --scripts` to run the tests.
 
-The tests compare the arithmetic with a plain model, and generate five known space groups. They also compare `parse` with a plain model of reading, in what it accepts and in where and why it refuses. That's done on every short run of pieces of the notation, on numbers at the limits, and on damaged text. Groups, their centring, short lists and sites are compared with a model in exact numbers, in shuffled groups, in settings with large entries, at points on, near and far from special positions, and with tolerances that tie. test/importer.sh and test/groups_importer.sh add the package to programs that between them make every call, and release those. slow/publish.sh checks that publishing prints no errors, and that programs which trust the package can assume its claims. It takes two minutes, so run it by hand before you publish.
+| Subject | Code | Tests |
+|-|-|-|
+| Arithmetic | seitz.stet is the public face, cells.stet is the storage, and matrix.stet handles entries of any size. | seitz.tests |
+| Text | reader.stet parses, writer.stet prints, and notation.stet defines what text means. | tests/parsing.tests, tests/reading.tests and tests/printing.tests |
+| Groups | groups.stet has the record, and members.stet its list. listing.stet and generating.stet each make one. | tests/groups.tests and tests/space_groups.tests |
+| Centring | centring.stet has the letters and both calls. | tests/centring.tests and tests/short_lists.tests |
+| Atoms | sites.stet expands one, and subgroups.stet works out which images are the same site. | tests/sites.tests and tests/expanding.tests |
+
+Each call's claims are at the top of its body, and the lemmas behind them are mostly in algebra.stet and proofs/. The laws that involve several calls are in proved.stet, which a user's own proofs can't import. Both it and seitz.stet say `must be proved`, so no claim of the package can be left to tests.
+
+The tests compare the package with three plain models, in the files of tests/ whose names end in `_model`. Those call none of the package's code, and have to stay separate from it.
+- The arithmetic is compared on random operations, whose entries may be up to the limit.
+- `parse` is compared in what it accepts, and in where and why it refuses. That's done on every short run of pieces of the notation, on numbers at the limits, and on damaged text.
+- Groups, their centring, short lists and sites are compared in exact numbers. That's done in shuffled groups, in settings with large entries, at points on, near and far from special positions, and with tolerances that tie.
+
+The tests also generate five known space groups, and expand the atoms of real crystals. test/importer.sh and test/groups_importer.sh add the package to programs that between them make every call, and release those. slow/publish.sh checks that publishing prints no errors, and that programs which trust the package can assume its claims. It takes two minutes, so run it by hand before you publish.
+
+demo/main.stet lists a group's operations and the sites of quartz's atoms. Build it with `stet build demo/main.stet -o tmp/demo`, and run `tmp/demo` for quartz's own group, or give it generators, as in `tmp/demo -x,y+1/2,-z+1/2 -x,-y,-z`.
