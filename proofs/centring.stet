@@ -119,7 +119,6 @@ proof fn translation_is_a_vector(operations: [Operation], vectors: [Vector], mem
     } else if vectors.first_where(w => is_vector_sum(origin.translation(), v, w)) is some(w) {
       prove member.translation() == w
     } else {
-      prove is_pure_translation(origin)
       prove vectors.has(origin.translation())
       prove is_vector_sum(origin.translation(), v, [0, 0, 0])
       algebra.equality_is_by_meaning(member, identity())
